@@ -1,0 +1,16 @@
+# Notes
+
+## Open questions about the spec
+- **What does a tolerance measure?** The spec doesn't say. Here it's the furthest that any one
+  estimate may be from either end of its interval, so a tolerance of 5 means "right to within 5,
+  either way". It isn't an interval's width, or an average over the array.
+- **What does a prefix give before it says how long the array is?** Nothing: there are no estimates
+  until the header has arrived, so even the loosest tolerance needs the header.
+
+## Rules that must always hold
+1. Wherever the stream is cut, every true value lies inside the interval that I'm shown.
+2. More bytes never widen an interval, or move either of its ends outward.
+3. The complete stream gives me back my array exactly, whatever integers it holds.
+4. The suggested cut meets my tolerance, and no shorter prefix does.
+5. What I see depends only on which bytes have come, and not on how the link split them up.
+6. Bytes that aren't a stream can't crash the viewer, or make it hold more values than I allowed.

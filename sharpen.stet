@@ -1,0 +1,3 @@
+// Encodes an array of integers so that any prefix of the bytes approximates it.
+
+pub module
