@@ -1,0 +1,26 @@
+test "estimates, worked by hand" {
+  expect from_digits(0, false, 3) == Estimate { value: 0, low: -7, high: 7 }
+  expect from_digits(0b101_000, false, 3) == Estimate { value: 43, low: 40, high: 47 }
+  expect from_digits(0b101_000, true, 3) == Estimate { value: -43, low: -47, high: -40 }
+  expect from_digits(5, true, 0) == Estimate { value: -5, low: -5, high: -5 }
+}
+
+test "the error bound is the distance to the further end" {
+  expect Estimate { value: 43, low: 40, high: 47 }.error_bound() == 4
+  expect Estimate { value: -43, low: -47, high: -40 }.error_bound() == 4
+  expect from_digits(0, false, 64).error_bound() == u64(1) << 63
+}
+
+fn check_leading_digits(value: Int, missing: Digits) {
+  shown = from_digits(magnitude_of(value) & ~all_ones(missing), value < 0, missing)
+  expect shown.low <= value <= shown.high
+  if missing == 0 { expect shown.low == shown.high }
+}
+
+test "a value is inside the interval of its leading digits" (value: Int, missing: Digits) {
+  check_leading_digits(value, missing)
+}
+
+test "so are the lowest and highest Ints" {
+  check_leading_digits(each(Int.min_value(), Int.min_value() + 1, Int.max_value()), each(0..=64))
+}
