@@ -1,0 +1,162 @@
+// The walk through the bit planes, which the encoder and the decoder both take.
+//
+// A Walk holds what the receiver knows, and from that alone it picks the next yes-or-no question.
+// The encoder answers from the array and sends the answer as one bit. The decoder gives that bit
+// to its own Walk, so the two stay in step, and the questions are never sent.
+//
+// Each plane goes from the start of the array to its end. A value that has had a 1 is asked for its
+// digit. The others are grouped in regions, and one "no" dismisses a region. A "yes" starts a
+// binary search for the region's first 1, and that value is then asked for its sign. The halves
+// that the search makes are separate regions from then on.
+
+must not panic
+
+import ./estimate { Digits, Estimate, all_ones, magnitude_of }
+
+// The base 2 logarithm of a region's size.
+type Level = u8 where it <= 56
+
+// Each question is about the current plane, and begins at the cursor.
+type Question = digit | any_one_before(Size) | sign
+
+pub type Walk {
+  // Each value's magnitude, with zeros for the digits that haven't come.
+  known: List<u64>,
+  is_negative: List<Bool>,
+  // The level of the region that starts at each index. The last one stops at the array's end.
+  levels: List<Level>,
+  // This includes the current plane, which the values before the cursor have had already.
+  planes_left: Digits,
+  cursor: Size,
+  // During a search, some value from the cursor up to here has a 1 in the current plane.
+  search_end: Size?,
+}
+  where is_negative.size == known.size and levels.size == known.size,
+    if planes_left == 0 { cursor == 0 } else { cursor < known.size },
+    if search_end is some(end) { planes_left > 0 and cursor < end <= known.size }
+
+// Starts with `size` values, of which it's only known that no magnitude has over `planes` digits.
+pub fn Walk.new(size: Size, planes: Digits) -> Walk {
+  var levels = List.filled(size, Level(0))
+  if size > 0 { levels[0] = Level((size - 1).bit_width()) }
+
+  Walk {
+    known: List.filled(size, u64(0)),
+    is_negative: List.filled(size, false),
+    levels,
+    planes_left: if size == 0 { 0 } else { planes },
+    cursor: 0,
+    search_end: none,
+  }
+}
+
+pub fn Walk.size(self) -> Size { @known.size }
+
+pub fn Walk.is_complete(self) -> Bool { @planes_left == 0 }
+
+pub fn Walk.estimate_at(self, index: Size) -> Estimate {
+  require index < @size()
+
+  estimate.from_digits(@known[index], @is_negative[index], @missing_digits(index))
+}
+
+// Takes eight answers, from the highest bit down. Any after the last question are padding.
+pub fn Walk.read_byte(edit self, byte: u8) {
+  for shift in reverse 0..8 {
+    if not @is_complete() { @learn((byte >> shift) & 1 == 1) }
+  }
+}
+
+// Answers eight questions about the values, and returns the answers as read_byte takes them.
+pub fn Walk.write_byte(edit self, values: [Int]) -> u8 {
+  require values.size == @size()
+
+  var byte = u8(0)
+  for shift in reverse 0..8 {
+    if not @is_complete() {
+      answer = @true_answer(values)
+      byte |= u8(answer) << shift
+      @learn(answer)
+    }
+  }
+
+  byte
+}
+
+fn Walk.missing_digits(self, index: Size) -> Digits {
+  if index < @cursor { @planes_left - 1 } else { @planes_left }
+}
+
+fn Walk.question(self) -> Question {
+  require not @is_complete()
+
+  if @known[@cursor] != 0 { return :digit }
+  match @search_end {
+    none => :any_one_before(min(@cursor + (1 << @levels[@cursor]), @size()))
+    some(end) if end == @cursor + 1 => :sign
+    some(end) => :any_one_before(@cursor + (1 << level_of_half(end - @cursor)))
+  }
+}
+
+// A region splits at the largest power of two that leaves something in its second half.
+fn level_of_half(size: Size) -> Level {
+  require size >= 2
+
+  Level((size - 1).bit_width() - 1)
+}
+
+fn Walk.true_answer(self, values: [Int]) -> Bool {
+  require not @is_complete(), values.size == @size()
+
+  plane = @planes_left - 1
+  match @question() {
+    :digit => has_one(values[@cursor], plane)
+    :any_one_before(end) => values[@cursor..end].any(value => has_one(value, plane))
+    :sign => values[@cursor] < 0
+  }
+}
+
+fn has_one(value: Int, plane: Int) -> Bool {
+  require 0 <= plane < 64
+
+  (magnitude_of(value) >> plane) & 1 == 1
+}
+
+// Records the answer to the current question. Either answer is possible for any question.
+fn Walk.learn(edit self, answer: Bool) {
+  require not @is_complete()
+
+  match @question() {
+    :digit => @learn_digit(answer)
+    :sign => {
+      @is_negative[@cursor] = answer
+      @learn_digit(true)
+    }
+    :any_one_before(end) => {
+      if @search_end is some(search_end) {
+        level = level_of_half(search_end - @cursor)
+        @levels[@cursor] = level
+        @levels[end] = level
+      }
+
+      // If a search's first half has no 1, the second half must, so the search just goes on there.
+      if answer { @search_end = end } else { @move_to(end) }
+    }
+  }
+}
+
+fn Walk.learn_digit(edit self, is_one: Bool) {
+  require not @is_complete()
+
+  @known[@cursor] |= u64(is_one) << (@planes_left - 1)
+  @search_end = none
+  @move_to(@cursor + 1)
+}
+
+// Moves the cursor forward, or to the start of the next plane if this one is finished.
+fn Walk.move_to(edit self, index: Size) {
+  require not @is_complete(), index <= @size()
+  require if @search_end is some(end) { index < end }
+
+  if index < @size() { @cursor = index } else { (@cursor, @planes_left) = (0, @planes_left - 1) }
+}
