@@ -1,3 +1,110 @@
-// Encodes an array of integers so that any prefix of the bytes approximates it.
+// Encodes an array of integers from its most significant bits downward, so that any prefix of the
+// bytes gives an estimate of each value, and an interval that the value is sure to be in.
+//
+// A stream is a header (header.stet), and then one bit for each answer of a walk through the bit
+// planes (walk.stet). There's no checksum, so a changed byte can give wrong intervals.
 
 pub module
+
+must not panic
+
+import ./estimate { Digits, magnitude_of }
+import ./header { Header, header_size }
+import ./walk { Walk }
+
+pub type Estimate = estimate.Estimate
+
+pub type Encoded { pub readonly bytes: List<u8> }
+
+pub fn encode(values: [Int]) -> Encoded {
+  planes = planes_needed(values)
+  var bytes = Header { planes, value_count: u64(values.size) }.bytes()
+  var sent = Walk.new(values.size, planes)
+  while not sent.is_complete() { bytes.push(sent.write_byte(values)) }
+  Encoded { bytes }
+}
+
+fn planes_needed(values: [Int]) -> Digits {
+  var largest = u64(0)
+  for value in values { largest = max(largest, magnitude_of(value)) }
+  largest.bit_width()
+}
+
+pub type Refusal = not_a_stream | too_many_values(u64) | bytes_after_end
+
+Refusal is Shown {
+  fn text(self) -> Text {
+    match self {
+      :not_a_stream => "the bytes don't begin with a sharpen header"
+      :too_many_values(count) => "the stream has {count} values, which is more than max_values"
+      :bytes_after_end => "there are more bytes after the end of the stream"
+    }
+  }
+}
+
+type Stage = in_header(List<u8>) | refused(Refusal) | in_planes(Walk)
+
+// Receives one stream. It has no estimates until the header has arrived.
+pub type Decoder { max_values: Size, stage: Stage }
+
+// A header alone can stand for any number of zeros, and the decoder takes 10 bytes of memory for
+// each value. So it refuses a stream of more than max_values.
+pub fn Decoder.new(max_values: Size) -> Decoder { Decoder { max_values, stage: :in_header([]) } }
+
+// Takes the stream's next bytes, in pieces of any size. A failure keeps all that came before the
+// byte that was refused, and every later byte is refused too.
+pub fn Decoder.push(edit self, bytes: [u8]) fails Refusal {
+  for byte in bytes { @push_byte(byte) }
+}
+
+fn Decoder.push_byte(edit self, byte: u8) fails Refusal {
+  match edit @stage {
+    :in_header(start) => {
+      start.push(byte)
+      if start.size == header_size { @stage = stage_after_header(start, @max_values) }
+    }
+    :refused(_) => {}
+    :in_planes(received) => {
+      if received.is_complete() { fail :bytes_after_end }
+      received.read_byte(byte)
+    }
+  }
+
+  if @stage is :refused(refusal) { fail refusal }
+}
+
+fn stage_after_header(bytes: [u8], max_values: Size) -> Stage {
+  Header { planes, value_count } = Header.parse(bytes) else return :refused(:not_a_stream)
+  if value_count > u64(max_values) { return :refused(:too_many_values(value_count)) }
+  :in_planes(Walk.new(Size(value_count), planes))
+}
+
+// Returns the number of values in the array, or none if the header hasn't arrived.
+pub fn Decoder.size(self) -> Size? {
+  :in_planes(received) = @stage else return none
+  received.size()
+}
+
+// Says whether the whole stream has arrived, which makes every estimate exact.
+pub fn Decoder.is_complete(self) -> Bool {
+  @stage is :in_planes(received) and received.is_complete()
+}
+
+// Returns none if the header hasn't arrived, or the index is outside the array.
+pub fn Decoder.estimate_at(self, index: Int) -> Estimate? {
+  :in_planes(received) = @stage else return none
+  if 0 <= index < received.size() { received.estimate_at(index) } else { none }
+}
+
+// Returns an estimate of each value, or none if the header hasn't arrived.
+pub fn Decoder.estimates(self) -> List<Estimate>? {
+  :in_planes(received) = @stage else return none
+  List.filled_by(received.size(), index => received.estimate_at(index))
+}
+
+// Returns the array that was encoded, or none if the stream isn't complete.
+pub fn Decoder.exact_values(self) -> List<Int>? {
+  :in_planes(received) = @stage else return none
+  if not received.is_complete() { return none }
+  List.filled_by(received.size(), index => received.estimate_at(index).value)
+}

@@ -1,0 +1,65 @@
+import system { no_limit }
+
+fn decoded(bytes: [u8]) -> Decoder {
+  var decoder = Decoder.new(no_limit)
+  decoder.push(bytes)
+  decoder
+}
+
+test "a stream, worked by hand" {
+  bytes = encode([0, 1, -5, 0]).bytes
+  expect bytes == ['S', '1', 3, 0, 0, 0, 0, 0, 0, 0, 4, 0b10110_000, 0b10010_000]
+
+  expect decoded(bytes[..10]).estimates() is none
+  expect decoded(bytes[..11]).size() == 4
+  expect decoded(bytes[..11]).estimate_at(2) == Estimate { value: 0, low: -7, high: 7 }
+  expect decoded(bytes[..12]).estimate_at(1) == Estimate { value: 0, low: -1, high: 1 }
+  expect decoded(bytes[..12]).estimate_at(2) == Estimate { value: -4, low: -5, high: -4 }
+  expect decoded(bytes[..12]).exact_values() is none
+  expect decoded(bytes).exact_values() == [0, 1, -5, 0]
+  expect decoded(bytes).estimate_at(each(-1, 4)) is none
+}
+
+test "an array that's empty or all zeros is just a header" {
+  values = List.filled(each(0, 1, 1000), 0)
+  bytes = encode(values).bytes
+  expect bytes.size == header_size
+  expect decoded(bytes).exact_values() == values
+}
+
+test "the complete stream restores the array" (values: List<Int>) {
+  expect decoded(encode(values).bytes).exact_values() == values
+}
+
+test "the pieces that the bytes come in make no difference" (values: List<i16>, sizes: List<u8>) {
+  bytes = encode(values.map(value => Int(value))).bytes
+  var decoder = Decoder.new(values.size), at = 0
+  for size in sizes {
+    end = min(at + size % 16, bytes.size)
+    decoder.push(bytes[at..end])
+    expect decoder.estimates() == decoded(bytes[..end]).estimates()
+    expect decoder.is_complete() == (end == bytes.size)
+    at = end
+  }
+}
+
+test "bytes of another format are refused, and so is all that follows" {
+  var decoder = Decoder.new(no_limit)
+  expect decoder.push("<html><body>") fails :not_a_stream
+  expect decoder.push(encode([1]).bytes) fails :not_a_stream
+  expect decoder.size() is none
+}
+
+test "a stream of more than max_values is refused" {
+  value_count = each(u64(4), u64.max_value())
+  var decoder = Decoder.new(3)
+  expect decoder.push(Header { planes: 0, value_count }.bytes()) fails :too_many_values(_)
+  expect decoder.size() is none
+}
+
+test "bytes after the end are refused, and the array is kept" {
+  var decoder = Decoder.new(2)
+  expect decoder.push(encode([7, -7]).bytes + [0]) fails :bytes_after_end
+  expect decoder.push([0]) fails :bytes_after_end
+  expect decoder.exact_values() == [7, -7]
+}
