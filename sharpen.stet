@@ -14,14 +14,33 @@ import ./walk { Walk }
 
 pub type Estimate = estimate.Estimate
 
-pub type Encoded { pub readonly bytes: List<u8> }
+// The shortest prefix that has this error bound.
+data Milestone { size: Size, error_bound: u64 }
+
+// The bound changes at most twice in a plane, so there are few milestones.
+pub type Encoded { pub readonly bytes: List<u8>, milestones: List<Milestone> }
 
 pub fn encode(values: [Int]) -> Encoded {
   planes = planes_needed(values)
   var bytes = Header { planes, value_count: u64(values.size) }.bytes()
   var sent = Walk.new(values.size, planes)
-  while not sent.is_complete() { bytes.push(sent.write_byte(values)) }
-  Encoded { bytes }
+  var milestones = List<Milestone>()
+  while not sent.is_complete() {
+    error_bound = sent.error_bound()
+    if milestones.last()?.error_bound != error_bound {
+      milestones.push(Milestone { size: bytes.size, error_bound })
+    }
+
+    bytes.push(sent.write_byte(values))
+  }
+
+  Encoded { bytes, milestones }
+}
+
+// Returns the size of the shortest prefix that gives a decoder an error bound of at most the
+// tolerance. For a tolerance of 0, that's the whole stream.
+pub fn Encoded.cut_for(self, tolerance: u64) -> Size {
+  @milestones.first_where(milestone => milestone.error_bound <= tolerance)?.size else @bytes.size
 }
 
 fn planes_needed(values: [Int]) -> Digits {
@@ -88,6 +107,13 @@ pub fn Decoder.size(self) -> Size? {
 // Says whether the whole stream has arrived, which makes every estimate exact.
 pub fn Decoder.is_complete(self) -> Bool {
   @stage is :in_planes(received) and received.is_complete()
+}
+
+// Returns the largest error bound of any estimate, or none if the header hasn't arrived. It takes
+// constant time.
+pub fn Decoder.error_bound(self) -> u64? {
+  :in_planes(received) = @stage else return none
+  received.error_bound()
 }
 
 // Returns none if the header hasn't arrived, or the index is outside the array.

@@ -63,3 +63,28 @@ test "bytes after the end are refused, and the array is kept" {
   expect decoder.push([0]) fails :bytes_after_end
   expect decoder.exact_values() == [7, -7]
 }
+
+test "cuts, worked by hand" {
+  // The error bound is 7 after the header, 1 after the next byte, and 0 after the last.
+  encoded = encode([0, 1, -5, 0])
+  expect encoded.cut_for(each(u64(7), u64.max_value())) == header_size
+  expect encoded.cut_for(each(u64(1), u64(6))) == header_size + 1
+  expect encoded.cut_for(0) == header_size + 2
+  expect encode([]).cut_for(0) == header_size
+}
+
+test "a cut is the shortest prefix that meets the tolerance" (values: List<i16>, tolerance: u16) {
+  encoded = encode(values.map(value => Int(value)))
+  cut = encoded.cut_for(tolerance)
+  expect decoded(encoded.bytes[..cut]).error_bound() is some(bound) and bound <= tolerance
+  if decoded(encoded.bytes[..cut - 1]).error_bound() is some(bound) { expect bound > tolerance }
+}
+
+test "the decoder's error bound is that of its worst estimate" (values: List<Int>) {
+  var decoder = Decoder.new(values.size)
+  for byte in encode(values).bytes {
+    decoder.push([byte])
+    worst = decoder.estimates().map(all => all.map(one => one.error_bound()).max() else 0)
+    expect decoder.error_bound() == worst
+  }
+}

@@ -30,8 +30,10 @@ pub type Walk {
   cursor: Size,
   // During a search, some value from the cursor up to here has a 1 in the current plane.
   search_end: Size?,
+  // The index just after the last value that hasn't had a 1, or 0 if they all have.
+  zeros_end: Size,
 }
-  where is_negative.size == known.size and levels.size == known.size,
+  where is_negative.size == known.size and levels.size == known.size and zeros_end <= known.size,
     if planes_left == 0 { cursor == 0 } else { cursor < known.size },
     if search_end is some(end) { planes_left > 0 and cursor < end <= known.size }
 
@@ -47,6 +49,7 @@ pub fn Walk.new(size: Size, planes: Digits) -> Walk {
     planes_left: if size == 0 { 0 } else { planes },
     cursor: 0,
     search_end: none,
+    zeros_end: size,
   }
 }
 
@@ -58,6 +61,15 @@ pub fn Walk.estimate_at(self, index: Size) -> Estimate {
   require index < @size()
 
   estimate.from_digits(@known[index], @is_negative[index], @missing_digits(index))
+}
+
+// Returns the largest error bound of any estimate.
+pub fn Walk.error_bound(self) -> u64 {
+  if @is_complete() { return 0 }
+
+  // The values from the cursor on are a plane behind. Of those, one that hasn't had a 1 has the
+  // widest interval, since it could have either sign.
+  @estimate_at(max(@cursor, @zeros_end - 1)).error_bound()
 }
 
 // Takes eight answers, from the highest bit down. Any after the last question are padding.
@@ -131,6 +143,7 @@ fn Walk.learn(edit self, answer: Bool) {
     :sign => {
       @is_negative[@cursor] = answer
       @learn_digit(true)
+      while @zeros_end > 0 and @known[@zeros_end - 1] != 0 { @zeros_end -= 1 }
     }
     :any_one_before(end) => {
       if @search_end is some(search_end) {
