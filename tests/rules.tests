@@ -1,0 +1,91 @@
+// Checks the rules in NOTES.md at every prefix of a stream, through the public interface alone.
+import random
+import sharpen { Decoder, Estimate }
+
+fn check_rules(values: [Int]) {
+  encoded = sharpen.encode(values)
+  var decoder = Decoder.new(values.size), previous = List<Estimate>(), previous_error: u64? = none
+  for at, byte in encoded.bytes {
+    decoder.push([byte])
+    shown = decoder.estimates() else continue
+    expect shown.size == values.size
+    for i, value in values { expect shown[i].low <= value <= shown[i].high }
+    check_no_wider(previous, shown)
+
+    // This prefix is the cut for each tolerance that it meets and the one before it doesn't.
+    error = worst_error(shown)
+    expect decoder.error_bound() == error
+    if previous_error != error {
+      expect encoded.cut_for(error) == at + 1
+      expect encoded.cut_for(previous_error.map(n => n - 1) else u64.max_value()) == at + 1
+    }
+
+    previous = shown
+    previous_error = error
+  }
+
+  expect decoder.exact_values() == copy values
+}
+
+fn check_no_wider(before: [Estimate], after: [Estimate]) {
+  for i, was in before { expect was.low <= after[i].low and after[i].high <= was.high }
+}
+
+fn worst_error(shown: [Estimate]) -> u64 {
+  var worst = i128(0)
+  for one in shown {
+    worst = max(worst, max(i128(one.high) - one.value, i128(one.value) - one.low))
+  }
+
+  u64(worst)
+}
+
+test "generated arrays" (values: List<Int>) { check_rules(values) }
+
+test "every array of four values from -3 to 3" {
+  for n in 0..7.pow(4) { check_rules(List.filled_by(4, i => n / 7.pow(i) % 7 - 3)) }
+}
+
+test "the ends of the range" {
+  ends = [Int.min_value(), Int.min_value() + 1, -1, 0, Int.max_value()]
+  for a in ends {
+    check_rules(List.filled(20, a))
+    for b in ends { check_rules([a, b]) }
+  }
+}
+
+test "one value among zeros, at every place in arrays of every small size" {
+  for size in 1..=34 {
+    for at in 0..size {
+      check_rules(List.filled_by(size, i => if i == at { -9 } else { 0 }))
+    }
+  }
+}
+
+// Generated lists are short, and seldom have long runs of zeros or of large values.
+test "runs of values of unlike sizes" (seed: u64) {
+  var rng = random.new(seed), values = List<Int>()
+  for _ in 0..5 {
+    reach = (1 << (3 * rng.below(4))) - 1
+    for _ in 0..rng.below(30) { values.push(rng.below(2 * reach + 1) - reach) }
+  }
+
+  check_rules(values)
+}
+
+test "bytes that no encoder wrote never widen an interval" (size: u8, planes: u8, body: List<u8>) {
+  var decoder = Decoder.new(size)
+  decoder.push(['S', '1', 64 - planes % 65, 0, 0, 0, 0, 0, 0, 0, size])
+  for byte in body {
+    before = decoder.estimates() else panic("the header has arrived")
+    if decoder.is_complete() {
+      expect decoder.push([byte]) fails :bytes_after_end
+    } else {
+      decoder.push([byte])
+    }
+
+    after = decoder.estimates() else panic("the header has arrived")
+    check_no_wider(before, after)
+    expect decoder.error_bound() == worst_error(after)
+  }
+}
