@@ -1,0 +1,58 @@
+// Times the package on large arrays of several kinds, and checks what comes back.
+// Its one argument is the number of values, which is a million if it's left out.
+import random
+import sharpen { Decoder }
+
+type Kind = noise | wave | sparse | full_range
+
+fn sample(kind: Kind, size: Size) -> List<Int> {
+  var rng = random.new(1)
+  List.filled_by(size, i => match kind {
+    :noise => rng.below(1 << 16) - (1 << 15)
+    :wave => (30_000.0 * (F64(i) / 5000.0).sin()).to_int_clamped(-30_000, 30_000) + rng.below(16)
+    :sparse => if rng.below(1000) == 0 { rng.below(1 << 32) } else { 0 }
+    :full_range => (rng.below(1 << 32) - (1 << 31)) * (1 << 32) + rng.below(1 << 32)
+  })
+}
+
+fn measure(kind: Kind, size: Size) {
+  values = sample(kind, size)
+  started = Clock.monotonic()
+  encoded = sharpen.encode(values)
+  encoded_at = Clock.monotonic()
+
+  // The first part is the cut for a tolerance, and the second is the rest.
+  tolerance = u64(1000)
+  cut = encoded.cut_for(tolerance)
+  var decoder = Decoder.new(size)
+  decoder.push(encoded.bytes[..cut])
+  for i, value in values {
+    shown = decoder.estimate_at(i) else panic("the cut has no estimate of value {i}")
+    if not (shown.low <= value <= shown.high and shown.error_bound() <= tolerance) {
+      panic("the cut has a bad estimate of value {i}")
+    }
+  }
+
+  decoder.push(encoded.bytes[cut..])
+  decoded_at = Clock.monotonic()
+  if decoder.exact_values() != values { panic("the array wasn't restored") }
+
+  Console.print(
+    "{kind}: {encoded.bytes.size.with_commas()} bytes, {cut.with_commas()} to be within {tolerance}, "
+      + "encoded in {(encoded_at - started).ms()} ms, decoded in {(decoded_at - encoded_at).ms()} ms"
+  )
+}
+
+fn main() -> u8 {
+  size = match Env.args() {
+    [] => 1_000_000
+    [text] if text.to_int() is some(n) and 0 <= n <= Size.largest() => n
+    else => {
+      Log.line("usage: bench [NUMBER_OF_VALUES]")
+      return 2
+    }
+  }
+
+  for kind in Kind.all { measure(kind, size) }
+  0
+}
