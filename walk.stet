@@ -74,6 +74,8 @@ pub fn Walk.error_bound(self) -> u64 {
 
 // Takes eight answers, from the highest bit down. Any after the last question are padding.
 pub fn Walk.read_byte(edit self, byte: u8) {
+  if @asks_for_eight_digits() { return @learn_eight_digits(byte) }
+
   for shift in reverse 0..8 {
     if not @is_complete() { @learn((byte >> shift) & 1 == 1) }
   }
@@ -82,6 +84,12 @@ pub fn Walk.read_byte(edit self, byte: u8) {
 // Answers eight questions about the values, and returns the answers as read_byte takes them.
 pub fn Walk.write_byte(edit self, values: [Int]) -> u8 {
   require values.size == @size()
+
+  if @asks_for_eight_digits() {
+    digits = eight_digits(values[@cursor..@cursor + 8], @planes_left - 1)
+    @learn_eight_digits(digits)
+    return digits
+  }
 
   var byte = u8(0)
   for shift in reverse 0..8 {
@@ -164,6 +172,32 @@ fn Walk.learn_digit(edit self, is_one: Bool) {
   @known[@cursor] |= u64(is_one) << (@planes_left - 1)
   @search_end = none
   @move_to(@cursor + 1)
+}
+
+// Says whether the next eight questions are all for digits. In the lower planes they nearly always
+// are, and a whole byte can then be handled at once.
+fn Walk.asks_for_eight_digits(self) -> Bool {
+  not @is_complete()
+    and @cursor + 8 <= @size()
+    and @known[@cursor..@cursor + 8].all(known => known != 0)
+}
+
+inline fn eight_digits(values: [Int], plane: Int) -> u8 {
+  require values.size == 8, 0 <= plane < 64
+
+  var byte = u8(0)
+  for i in 0..8 { byte |= u8(has_one(values[i], plane)) << (7 - i) }
+  byte
+}
+
+fn Walk.learn_eight_digits(edit self, byte: u8) {
+  require not @is_complete(), @cursor + 8 <= @size()
+
+  plane = @planes_left - 1
+  edit known = @known[@cursor..@cursor + 8]
+  for i in 0..8 { known[i] |= ((u64(byte) >> (7 - i)) & 1) << plane }
+  @search_end = none
+  @move_to(@cursor + 8)
 }
 
 // Moves the cursor forward, or to the start of the next plane if this one is finished.
