@@ -1,9 +1,14 @@
 // What the leading binary digits of one value say about it.
 
+part proofs/estimate
+
 must not panic
 
 // A number of binary digits. The magnitude of the lowest Int needs all 64.
 pub type Digits = Int where 0 <= it <= 64
+
+// A digit's position, where 0 is the ones.
+pub type Plane = Int where 0 <= it < 64
 
 // The true value is between low and high, inclusive, and value is the middle of that interval.
 pub data Estimate { value: Int, low: Int, high: Int } where low <= value <= high
@@ -11,6 +16,10 @@ pub data Estimate { value: Int, low: Int, high: Int } where low <= value <= high
 // Returns the furthest that the true value can be from the estimate. That's a u64 because it's
 // 2^63 when nothing is known.
 pub fn Estimate.error_bound(self) -> u64 { u64(max(i128(@high) - @value, i128(@value) - @low)) }
+
+pub spec fn Estimate.is_inside(self, other: Estimate) -> Bool {
+  other.low <= @low and @high <= other.high
+}
 
 pub fn magnitude_of(value: Int) -> u64 {
   if value < 0 { u64(0) -% u64.wrap(value) } else { u64(value) }
@@ -21,26 +30,30 @@ pub fn all_ones(digits: Digits) -> u64 {
   if digits == 64 { u64.max_value() } else { (u64(1) << digits) - 1 }
 }
 
-// Returns the estimate of a value whose magnitude is known except for its last `missing` digits,
-// which are zeros in `known`. The sign only counts if `known` isn't 0, as it isn't sent until then.
-pub fn from_digits(known: u64, is_negative: Bool, missing: Digits) -> Estimate {
-  require known & all_ones(missing) == 0
+pub fn with_digit(known: u64, plane: Plane, is_one: Bool) -> u64 { known | (u64(is_one) << plane) }
 
-  if known == 0 {
-    if missing == 64 {
+// A value's magnitude except for its last `missing` digits, which are zeros in `known`. The sign
+// only counts if `known` isn't 0, as it isn't sent until then.
+pub data Leading { known: u64, is_negative: Bool, missing: Digits }
+
+pub fn Leading.estimate(self) -> Estimate {
+  require @known & all_ones(@missing) == 0
+
+  if @known == 0 {
+    if @missing == 64 {
       return Estimate { value: 0, low: Int.min_value(), high: Int.max_value() }
     }
 
-    reach = Int(all_ones(missing))
+    reach = Int(all_ones(@missing))
     return Estimate { value: 0, low: -reach, high: reach }
   }
 
   // Only the lowest Int has a magnitude of 2^63, and wrapping turns that magnitude back into it.
   // Its interval then reaches upward, so that it stays among the Ints and has the usual width.
-  nearest = Int.wrap(known)
-  furthest = Int.wrap(known | all_ones(missing))
+  nearest = Int.wrap(@known)
+  furthest = Int.wrap(@known | all_ones(@missing))
   middle = nearest + (furthest - nearest) / 2
-  if is_negative and nearest > 0 {
+  if @is_negative and nearest > 0 {
     Estimate { value: -middle, low: -furthest, high: -nearest }
   } else {
     Estimate { value: middle, low: nearest, high: furthest }

@@ -1,18 +1,22 @@
+fn estimate_of(known: u64, is_negative: Bool, missing: Digits) -> Estimate {
+  Leading { known, is_negative, missing }.estimate()
+}
+
 test "estimates, worked by hand" {
-  expect from_digits(0, false, 3) == Estimate { value: 0, low: -7, high: 7 }
-  expect from_digits(0b101_000, false, 3) == Estimate { value: 43, low: 40, high: 47 }
-  expect from_digits(0b101_000, true, 3) == Estimate { value: -43, low: -47, high: -40 }
-  expect from_digits(5, true, 0) == Estimate { value: -5, low: -5, high: -5 }
+  expect estimate_of(0, false, 3) == Estimate { value: 0, low: -7, high: 7 }
+  expect estimate_of(0b101_000, false, 3) == Estimate { value: 43, low: 40, high: 47 }
+  expect estimate_of(0b101_000, true, 3) == Estimate { value: -43, low: -47, high: -40 }
+  expect estimate_of(5, true, 0) == Estimate { value: -5, low: -5, high: -5 }
 }
 
 test "the error bound is the distance to the further end" {
   expect Estimate { value: 43, low: 40, high: 47 }.error_bound() == 4
   expect Estimate { value: -43, low: -47, high: -40 }.error_bound() == 4
-  expect from_digits(0, false, 64).error_bound() == u64(1) << 63
+  expect estimate_of(0, false, 64).error_bound() == u64(1) << 63
 }
 
 fn check_leading_digits(value: Int, missing: Digits) {
-  shown = from_digits(magnitude_of(value) & ~all_ones(missing), value < 0, missing)
+  shown = estimate_of(magnitude_of(value) & ~all_ones(missing), value < 0, missing)
   expect shown.low <= value <= shown.high
   if missing == 0 { expect shown.low == shown.high }
 }

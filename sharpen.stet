@@ -73,10 +73,27 @@ pub fn Decoder.new(max_values: Size) -> Decoder { Decoder { max_values, stage: :
 // Takes the stream's next bytes, in pieces of any size. A failure keeps all that came before the
 // byte that was refused, and every later byte is refused too.
 pub fn Decoder.push(edit self, bytes: [u8]) fails Refusal {
-  for byte in bytes { @push_byte(byte) }
+  claim @is_no_wider_than(old self)
+
+  for byte in bytes {
+    invariant @is_no_wider_than(old self)
+
+    @push_byte(byte)
+  }
+}
+
+// Whether every interval that the earlier decoder shows has this one's inside it.
+pub spec fn Decoder.is_no_wider_than(self, earlier: Decoder) -> Bool {
+  every index: Int {
+    if earlier.estimate_at(index) is some(was) {
+      @estimate_at(index) is some(now) and was.low <= now.low and now.high <= was.high
+    }
+  }
 }
 
 fn Decoder.push_byte(edit self, byte: u8) fails Refusal {
+  claim @is_no_wider_than(old self)
+
   match edit @stage {
     :in_header(start) => {
       start.push(byte)
@@ -85,7 +102,9 @@ fn Decoder.push_byte(edit self, byte: u8) fails Refusal {
     :refused(_) => {}
     :in_planes(received) => {
       if received.is_complete() { fail :bytes_after_end }
+      spec earlier = received
       received.read_byte(byte)
+      proof walk.intervals_narrow(received, earlier)
     }
   }
 

@@ -9,9 +9,11 @@
 // binary search for the region's first 1, and that value is then asked for its sign. The halves
 // that the search makes are separate regions from then on.
 
+part proofs/walk
+
 must not panic
 
-import ./estimate { Digits, Estimate, all_ones, magnitude_of }
+import ./estimate { Digits, Estimate, Leading, Plane, ends_in_zeros, magnitude_of, with_digit }
 
 // The base 2 logarithm of a region's size.
 type Level = u8 where it <= 56
@@ -36,9 +38,12 @@ pub type Walk {
   where is_negative.size == known.size and levels.size == known.size and zeros_end <= known.size,
     if planes_left == 0 { cursor == 0 } else { cursor < known.size },
     if search_end is some(end) { planes_left > 0 and cursor < end <= known.size }
+  claim every index, known in @known { ends_in_zeros(known, @missing_digits(index)) }
 
 // Starts with `size` values, of which it's only known that no magnitude has over `planes` digits.
 pub fn Walk.new(size: Size, planes: Digits) -> Walk {
+  claim result.size() == size
+
   var levels = List.filled(size, Level(0))
   if size > 0 { levels[0] = Level((size - 1).bit_width()) }
 
@@ -60,7 +65,7 @@ pub fn Walk.is_complete(self) -> Bool { @planes_left == 0 }
 pub fn Walk.estimate_at(self, index: Size) -> Estimate {
   require index < @size()
 
-  estimate.from_digits(@known[index], @is_negative[index], @missing_digits(index))
+  @leading(index).estimate()
 }
 
 // Returns the largest error bound of any estimate.
@@ -74,16 +79,21 @@ pub fn Walk.error_bound(self) -> u64 {
 
 // Takes eight answers, from the highest bit down. Any after the last question are padding.
 pub fn Walk.read_byte(edit self, byte: u8) {
+  claim @extends(old self)
+
   if @asks_for_eight_digits() { return @learn_eight_digits(byte) }
 
-  for shift in reverse 0..8 {
-    if not @is_complete() { @learn((byte >> shift) & 1 == 1) }
+  for i in 0..8 {
+    invariant @extends(old self)
+
+    if not @is_complete() { @learn(bit_of(byte, i)) }
   }
 }
 
 // Answers eight questions about the values, and returns the answers as read_byte takes them.
 pub fn Walk.write_byte(edit self, values: [Int]) -> u8 {
   require values.size == @size()
+  claim @size() == values.size
 
   if @asks_for_eight_digits() {
     digits = eight_digits(values[@cursor..@cursor + 8], @planes_left - 1)
@@ -92,15 +102,32 @@ pub fn Walk.write_byte(edit self, values: [Int]) -> u8 {
   }
 
   var byte = u8(0)
-  for shift in reverse 0..8 {
+  for i in 0..8 {
     if not @is_complete() {
       answer = @true_answer(values)
-      byte |= u8(answer) << shift
+      byte |= u8(answer) << (7 - i)
       @learn(answer)
     }
   }
 
   byte
+}
+
+// Returns one of a byte's answers, where 0 is the first.
+fn bit_of(byte: u8, position: Int) -> Bool {
+  require 0 <= position < 8
+
+  (u64(byte) >> (7 - position)) & 1 == 1
+}
+
+fn Walk.leading(self, index: Size) -> Leading {
+  require index < @size()
+
+  Leading {
+    known: @known[index],
+    is_negative: @is_negative[index],
+    missing: @missing_digits(index),
+  }
 }
 
 fn Walk.missing_digits(self, index: Size) -> Digits {
@@ -136,15 +163,12 @@ fn Walk.true_answer(self, values: [Int]) -> Bool {
   }
 }
 
-fn has_one(value: Int, plane: Int) -> Bool {
-  require 0 <= plane < 64
-
-  (magnitude_of(value) >> plane) & 1 == 1
-}
+fn has_one(value: Int, plane: Plane) -> Bool { (magnitude_of(value) >> plane) & 1 == 1 }
 
 // Records the answer to the current question. Either answer is possible for any question.
 fn Walk.learn(edit self, answer: Bool) {
   require not @is_complete()
+  claim @extends(old self)
 
   match @question() {
     :digit => @learn_digit(answer)
@@ -168,10 +192,17 @@ fn Walk.learn(edit self, answer: Bool) {
 
 fn Walk.learn_digit(edit self, is_one: Bool) {
   require not @is_complete()
+  claim @extends(old self)
 
-  @known[@cursor] |= u64(is_one) << (@planes_left - 1)
+  (index, plane) = (@cursor, @planes_left - 1)
   @search_end = none
-  @move_to(@cursor + 1)
+  @move_to(index + 1)
+  @known[index] = with_digit(@known[index], plane, is_one)
+  proof estimate.digit_extends(
+    Leading { known: @known[index], is_negative: @is_negative[index], missing: plane },
+    (old self).leading(index),
+    is_one,
+  )
 }
 
 // Says whether the next eight questions are all for digits. In the lower planes they nearly always
@@ -182,8 +213,8 @@ fn Walk.asks_for_eight_digits(self) -> Bool {
     and @known[@cursor..@cursor + 8].all(known => known != 0)
 }
 
-inline fn eight_digits(values: [Int], plane: Int) -> u8 {
-  require values.size == 8, 0 <= plane < 64
+inline fn eight_digits(values: [Int], plane: Plane) -> u8 {
+  require values.size == 8
 
   var byte = u8(0)
   for i in 0..8 { byte |= u8(has_one(values[i], plane)) << (7 - i) }
@@ -192,18 +223,40 @@ inline fn eight_digits(values: [Int], plane: Int) -> u8 {
 
 fn Walk.learn_eight_digits(edit self, byte: u8) {
   require not @is_complete(), @cursor + 8 <= @size()
+  claim @extends(old self)
 
-  plane = @planes_left - 1
-  edit known = @known[@cursor..@cursor + 8]
-  for i in 0..8 { known[i] |= ((u64(byte) >> (7 - i)) & 1) << plane }
+  (start, plane) = (@cursor, @planes_left - 1)
   @search_end = none
-  @move_to(@cursor + 8)
+  @move_to(start + 8)
+  add_eight_digits(edit @known[start..start + 8], plane, byte)
+  prove every i in start..start + 8 {
+    Leading { known: @known[i], is_negative: @is_negative[i], missing: plane }.adds_digit(
+      (old self).leading(i),
+      bit_of(byte, i - start),
+    )
+  }
+}
+
+inline fn add_eight_digits(edit known: [u64], plane: Plane, byte: u8) {
+  require known.size == 8
+  claim every i in 0..8 {
+    known[i] == with_digit((old known)[i], plane, bit_of(byte, i))
+  }
+
+  for i in 0..8 { known[i] = with_digit(known[i], plane, bit_of(byte, i)) }
 }
 
 // Moves the cursor forward, or to the start of the next plane if this one is finished.
 fn Walk.move_to(edit self, index: Size) {
-  require not @is_complete(), index <= @size()
+  require not @is_complete(), @cursor < index <= @size()
   require if @search_end is some(end) { index < end }
+  claim @extends(old self)
 
   if index < @size() { @cursor = index } else { (@cursor, @planes_left) = (0, @planes_left - 1) }
+  prove every i in old @cursor..index {
+    Leading { ..(old self).leading(i), missing: old @planes_left - 1 }.adds_digit(
+      (old self).leading(i),
+      false,
+    )
+  }
 }
