@@ -38,6 +38,7 @@ pub data Leading { known: u64, is_negative: Bool, missing: Digits }
 
 pub fn Leading.estimate(self) -> Estimate {
   require @known & all_ones(@missing) == 0
+  claim (result.low == result.high) == (@missing == 0)
 
   if @known == 0 {
     if @missing == 64 {

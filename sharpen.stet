@@ -131,8 +131,22 @@ pub fn Decoder.is_complete(self) -> Bool {
 // Returns the largest error bound of any estimate, or none if the header hasn't arrived. It takes
 // constant time.
 pub fn Decoder.error_bound(self) -> u64? {
+  claim (result is none) == (@size() is none)
+  claim every tolerance: u64 {
+    (result is some(bound) and bound <= tolerance) == @meets(tolerance)
+  }
+
   :in_planes(received) = @stage else return none
   received.error_bound()
+}
+
+// Whether there are estimates, and each is within the tolerance of both ends of its interval.
+pub spec fn Decoder.meets(self, tolerance: u64) -> Bool {
+  @size() is some(size) and every index in 0..size {
+    @estimate_at(index) is some(shown)
+      and shown.value - shown.low <= tolerance
+      and shown.high - shown.value <= tolerance
+  }
 }
 
 // Returns none if the header hasn't arrived, or the index is outside the array.

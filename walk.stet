@@ -39,6 +39,8 @@ pub type Walk {
     if planes_left == 0 { cursor == 0 } else { cursor < known.size },
     if search_end is some(end) { planes_left > 0 and cursor < end <= known.size }
   claim every index, known in @known { ends_in_zeros(known, @missing_digits(index)) }
+  claim every index in @zeros_end..@known.size { @known[index] != 0 }
+  claim @zeros_end == 0 or @known[@zeros_end - 1] == 0
 
 // Starts with `size` values, of which it's only known that no magnitude has over `planes` digits.
 pub fn Walk.new(size: Size, planes: Digits) -> Walk {
@@ -70,6 +72,13 @@ pub fn Walk.estimate_at(self, index: Size) -> Estimate {
 
 // Returns the largest error bound of any estimate.
 pub fn Walk.error_bound(self) -> u64 {
+  claim every index in 0..@size() { @estimate_at(index).error_bound() <= result } by {
+    estimate.compare_errors(@leading(index), @leading(max(@cursor, @zeros_end - 1)))
+  }
+
+  claim result == 0 or any index in 0..@size() { @estimate_at(index).error_bound() == result }
+  claim (result == 0) == @is_complete()
+
   if @is_complete() { return 0 }
 
   // The values from the cursor on are a plane behind. Of those, one that hasn't had a 1 has the
@@ -175,7 +184,6 @@ fn Walk.learn(edit self, answer: Bool) {
     :sign => {
       @is_negative[@cursor] = answer
       @learn_digit(true)
-      while @zeros_end > 0 and @known[@zeros_end - 1] != 0 { @zeros_end -= 1 }
     }
     :any_one_before(end) => {
       if @search_end is some(search_end) {
@@ -198,6 +206,10 @@ fn Walk.learn_digit(edit self, is_one: Bool) {
   @search_end = none
   @move_to(index + 1)
   @known[index] = with_digit(@known[index], plane, is_one)
+  if index + 1 == @zeros_end {
+    @zeros_end = (@known[..=index].find_last_where(known => known == 0) else -1) + 1
+  }
+
   proof estimate.digit_extends(
     Leading { known: @known[index], is_negative: @is_negative[index], missing: plane },
     (old self).leading(index),
@@ -223,6 +235,7 @@ inline fn eight_digits(values: [Int], plane: Plane) -> u8 {
 
 fn Walk.learn_eight_digits(edit self, byte: u8) {
   require not @is_complete(), @cursor + 8 <= @size()
+  proved require @asks_for_eight_digits()
   claim @extends(old self)
 
   (start, plane) = (@cursor, @planes_left - 1)

@@ -57,3 +57,32 @@ pub proof fn more_digits_narrow(later: Leading, earlier: Leading) {
   prove earlier.known <= later.known <= furthest <= was_furthest by bits
   prove earlier.known == 0 or (earlier.known < 1 << 63) == (was_furthest < 1 << 63) by bits
 }
+
+proof fn error_of(digits: Leading) {
+  require ends_in_zeros(digits.known, digits.missing)
+
+  claim digits.estimate().error_bound()
+    == (if digits.missing == 0 {
+      0
+    } else if digits.known == 0 and digits.missing < 64 {
+      (1 << digits.missing) - 1
+    } else {
+      1 << (digits.missing - 1)
+    })
+
+  spec furthest = digits.known | all_ones(digits.missing)
+  prove furthest == digits.known + all_ones(digits.missing) by bits
+  prove digits.known == 0 or (digits.known < 1 << 63) == (furthest < 1 << 63) by bits
+}
+
+// An estimate is no worse than one that lacks more digits, or as many and its sign too.
+pub proof fn compare_errors(a: Leading, b: Leading) {
+  require ends_in_zeros(a.known, a.missing), ends_in_zeros(b.known, b.missing)
+
+  claim if a.missing < b.missing or (a.missing == b.missing and (a.known != 0 or b.known == 0)) {
+    a.estimate().error_bound() <= b.estimate().error_bound()
+  }
+
+  error_of(a)
+  error_of(b)
+}
