@@ -25,6 +25,8 @@ pub fn magnitude_of(value: Int) -> u64 {
   if value < 0 { u64(0) -% u64.wrap(value) } else { u64(value) }
 }
 
+pub fn has_one(value: Int, plane: Plane) -> Bool { (magnitude_of(value) >> plane) & 1 == 1 }
+
 // Returns the largest number that has this many digits.
 pub fn all_ones(digits: Digits) -> u64 {
   if digits == 64 { u64.max_value() } else { (u64(1) << digits) - 1 }

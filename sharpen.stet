@@ -26,6 +26,8 @@ pub fn encode(values: [Int]) -> Encoded {
   var sent = Walk.new(values.size, planes)
   var milestones = List<Milestone>()
   while not sent.is_complete() {
+    invariant sent.is_true_of(values)
+
     error_bound = sent.error_bound()
     if milestones.last()?.error_bound != error_bound {
       milestones.push(Milestone { size: bytes.size, error_bound })
@@ -44,6 +46,8 @@ pub fn Encoded.cut_for(self, tolerance: u64) -> Size {
 }
 
 fn planes_needed(values: [Int]) -> Digits {
+  claim every value in values { estimate.fits(value, result) }
+
   var largest = u64(0)
   for value in values { largest = max(largest, magnitude_of(value)) }
   largest.bit_width()

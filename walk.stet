@@ -13,7 +13,7 @@ part proofs/walk
 
 must not panic
 
-import ./estimate { Digits, Estimate, Leading, Plane, ends_in_zeros, magnitude_of, with_digit }
+import ./estimate { Digits, Estimate, Leading, Plane, ends_in_zeros, has_one, with_digit }
 
 // The base 2 logarithm of a region's size.
 type Level = u8 where it <= 56
@@ -45,6 +45,11 @@ pub type Walk {
 // Starts with `size` values, of which it's only known that no magnitude has over `planes` digits.
 pub fn Walk.new(size: Size, planes: Digits) -> Walk {
   claim result.size() == size
+  claim every values: List<Int> {
+    if values.size == size and values.all(value => estimate.fits(value, planes)) {
+      result.is_true_of(values)
+    }
+  }
 
   var levels = List.filled(size, Level(0))
   if size > 0 { levels[0] = Level((size - 1).bit_width()) }
@@ -102,7 +107,8 @@ pub fn Walk.read_byte(edit self, byte: u8) {
 // Answers eight questions about the values, and returns the answers as read_byte takes them.
 pub fn Walk.write_byte(edit self, values: [Int]) -> u8 {
   require values.size == @size()
-  claim @size() == values.size
+  proved require @is_true_of(values)
+  claim @is_true_of(values)
 
   if @asks_for_eight_digits() {
     digits = eight_digits(values[@cursor..@cursor + 8], @planes_left - 1)
@@ -112,6 +118,8 @@ pub fn Walk.write_byte(edit self, values: [Int]) -> u8 {
 
   var byte = u8(0)
   for i in 0..8 {
+    invariant @is_true_of(values)
+
     if not @is_complete() {
       answer = @true_answer(values)
       byte |= u8(answer) << (7 - i)
@@ -172,49 +180,65 @@ fn Walk.true_answer(self, values: [Int]) -> Bool {
   }
 }
 
-fn has_one(value: Int, plane: Plane) -> Bool { (magnitude_of(value) >> plane) & 1 == 1 }
-
 // Records the answer to the current question. Either answer is possible for any question.
 fn Walk.learn(edit self, answer: Bool) {
   require not @is_complete()
   claim @extends(old self)
+  claim every values: List<Int> {
+    if (old self).is_true_of(values) and answer == (old self).true_answer(values) {
+      @is_true_of(values)
+    }
+  }
 
   match @question() {
-    :digit => @learn_digit(answer)
+    :digit => {
+      @learn_digit(answer, @is_negative[@cursor])
+      proof digit_answer(self, old self, answer, (old @is_negative)[old @cursor])
+    }
     :sign => {
-      @is_negative[@cursor] = answer
-      @learn_digit(true)
+      @learn_digit(true, answer)
+      proof digit_answer(self, old self, true, answer)
     }
     :any_one_before(end) => {
-      if @search_end is some(search_end) {
-        level = level_of_half(search_end - @cursor)
-        @levels[@cursor] = level
-        @levels[end] = level
-      }
-
-      // If a search's first half has no 1, the second half must, so the search just goes on there.
-      if answer { @search_end = end } else { @move_to(end) }
+      @learn_region(end, answer)
+      proof region_answer(self, old self, end, answer)
     }
   }
 }
 
-fn Walk.learn_digit(edit self, is_one: Bool) {
+fn Walk.learn_digit(edit self, is_one: Bool, is_negative: Bool) {
   require not @is_complete()
-  claim @extends(old self)
+  claim @has_digit_answer(old self, is_one, is_negative)
 
   (index, plane) = (@cursor, @planes_left - 1)
   @search_end = none
   @move_to(index + 1)
   @known[index] = with_digit(@known[index], plane, is_one)
+  @is_negative[index] = is_negative
   if index + 1 == @zeros_end {
     @zeros_end = (@known[..=index].find_last_where(known => known == 0) else -1) + 1
   }
 
-  proof estimate.digit_extends(
-    Leading { known: @known[index], is_negative: @is_negative[index], missing: plane },
-    (old self).leading(index),
-    is_one,
-  )
+  prove Leading {
+    known: @known[index],
+    is_negative: (old @is_negative)[index],
+    missing: plane,
+  }.adds_digit((old self).leading(index), is_one)
+}
+
+fn Walk.learn_region(edit self, end: Size, any_one: Bool) {
+  require not @is_complete(), @cursor < end <= @size()
+  require if @search_end is some(search_end) { end < search_end }
+  claim @has_region_answer(old self, end, any_one)
+
+  if @search_end is some(search_end) {
+    level = level_of_half(search_end - @cursor)
+    @levels[@cursor] = level
+    @levels[end] = level
+  }
+
+  // If a search's first half has no 1, the second half must, so the search just goes on there.
+  if any_one { @search_end = end } else { @move_to(end) }
 }
 
 // Says whether the next eight questions are all for digits. In the lower planes they nearly always
@@ -227,6 +251,7 @@ fn Walk.asks_for_eight_digits(self) -> Bool {
 
 inline fn eight_digits(values: [Int], plane: Plane) -> u8 {
   require values.size == 8
+  claim every i in 0..8 { bit_of(result, i) == has_one(values[i], plane) }
 
   var byte = u8(0)
   for i in 0..8 { byte |= u8(has_one(values[i], plane)) << (7 - i) }
@@ -236,6 +261,14 @@ inline fn eight_digits(values: [Int], plane: Plane) -> u8 {
 fn Walk.learn_eight_digits(edit self, byte: u8) {
   require not @is_complete(), @cursor + 8 <= @size()
   proved require @asks_for_eight_digits()
+  claim every values: List<Int> {
+    if (old self).is_true_of(values) and every i in 0..8 {
+      bit_of(byte, i) == has_one(values[old @cursor + i], old @planes_left - 1)
+    } {
+      @is_true_of(values)
+    }
+  }
+
   claim @extends(old self)
 
   (start, plane) = (@cursor, @planes_left - 1)
@@ -263,7 +296,6 @@ inline fn add_eight_digits(edit known: [u64], plane: Plane, byte: u8) {
 fn Walk.move_to(edit self, index: Size) {
   require not @is_complete(), @cursor < index <= @size()
   require if @search_end is some(end) { index < end }
-  claim @extends(old self)
 
   if index < @size() { @cursor = index } else { (@cursor, @planes_left) = (0, @planes_left - 1) }
   prove every i in old @cursor..index {

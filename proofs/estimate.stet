@@ -86,3 +86,49 @@ pub proof fn compare_errors(a: Leading, b: Leading) {
   error_of(a)
   error_of(b)
 }
+
+// Whether a value's magnitude has no more than this many digits.
+pub spec fn fits(value: Int, digits: Digits) -> Bool { magnitude_of(value) <= all_ones(digits) }
+
+pub spec fn all_digits(value: Int) -> Leading {
+  Leading { known: magnitude_of(value), is_negative: value < 0, missing: 0 }
+}
+
+// Whether these are the value's own leading digits, and its own sign.
+pub spec fn Leading.is_true_of(self, value: Int) -> Bool {
+  opaque
+
+  all_digits(value).extends(self)
+}
+
+pub proof fn zeros_are_true(digits: Leading, value: Int) {
+  about digits.is_true_of(value)
+  claim if digits.known == 0 and fits(value, digits.missing) { digits.is_true_of(value) } by bits
+}
+
+pub proof fn true_sign(digits: Leading, value: Int) {
+  about digits.is_true_of(value)
+  claim if digits.is_true_of(value) and digits.known != 0 {
+    digits.is_negative == (value < 0)
+  } by bits
+
+  claim if digits.is_true_of(value) and digits.known == 0 { fits(value, digits.missing) } by bits
+}
+
+pub proof fn true_digit(later: Leading, earlier: Leading, is_one: Bool, value: Int) {
+  about later.adds_digit(earlier, is_one), earlier.is_true_of(value)
+  claim if earlier.is_true_of(value)
+      and later.adds_digit(earlier, is_one)
+      and is_one == has_one(value, later.missing)
+      and (not is_one or later.is_negative == (value < 0)) {
+    later.is_true_of(value)
+  } by bits
+}
+
+pub proof fn true_digits_hold_value(digits: Leading, value: Int) {
+  require digits.is_true_of(value)
+
+  claim digits.estimate().low <= value <= digits.estimate().high
+
+  more_digits_narrow(all_digits(value), digits)
+}

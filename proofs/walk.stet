@@ -17,3 +17,92 @@ pub proof fn intervals_narrow(later: Walk, earlier: Walk) {
     estimate.more_digits_narrow(later.leading(index), earlier.leading(index))
   }
 }
+
+// Whether all that the walk knows is true of these values.
+pub spec fn Walk.is_true_of(self, values: [Int]) -> Bool {
+  @size() == values.size
+    and (every index in 0..@size() { @leading(index).is_true_of(values[index]) })
+    and if @search_end is some(end) {
+      any index in @cursor..end { has_one(values[index], @planes_left - 1) }
+    }
+}
+
+pub proof fn intervals_hold_values(walk: Walk, values: [Int]) {
+  require walk.is_true_of(values)
+
+  claim every index, value in values {
+    walk.estimate_at(index).low <= value <= walk.estimate_at(index).high
+  } by {
+    estimate.true_digits_hold_value(walk.leading(index), value)
+  }
+}
+
+// Whether this is the earlier walk, with one more digit of the value that was at its cursor.
+spec fn Walk.has_digit_answer(self, earlier: Walk, is_one: Bool, is_negative: Bool) -> Bool {
+  plane = earlier.planes_left - 1
+  @size() == earlier.size() and plane >= 0 and @search_end is none and every index in 0..@size() {
+    was = earlier.leading(index)
+    @leading(index)
+      == (if index == earlier.cursor {
+        Leading { known: with_digit(was.known, plane, is_one), is_negative, missing: plane }
+      } else {
+        was
+      })
+  }
+}
+
+proof fn digit_answer(later: Walk, earlier: Walk, is_one: Bool, is_negative: Bool) {
+  spec at = earlier.cursor
+
+  require later.has_digit_answer(earlier, is_one, is_negative)
+  require earlier.known[at] == 0 or is_negative == earlier.is_negative[at]
+
+  claim later.extends(earlier)
+  claim every values: List<Int> {
+    if earlier.is_true_of(values)
+        and is_one == has_one(values[at], earlier.planes_left - 1)
+        and is_negative == (values[at] < 0) {
+      later.is_true_of(values)
+    }
+  }
+
+  prove later.leading(at).adds_digit(earlier.leading(at), is_one)
+}
+
+// Whether this is the earlier walk, with a search begun in a region, or else that region dismissed.
+spec fn Walk.has_region_answer(self, earlier: Walk, end: Size, any_one: Bool) -> Bool {
+  @size() == earlier.size()
+    and earlier.planes_left > 0
+    and earlier.cursor < end <= @size()
+    and @search_end == (if any_one { some(end) } else { earlier.search_end })
+    and (if @search_end is not none {
+      @planes_left == earlier.planes_left
+        and @cursor == (if any_one { earlier.cursor } else { end })
+    })
+    and every index in 0..@size() {
+      was = earlier.leading(index)
+      @leading(index)
+        == (if not any_one and earlier.cursor <= index < end {
+          Leading { ..was, missing: earlier.planes_left - 1 }
+        } else {
+          was
+        })
+    }
+}
+
+proof fn region_answer(later: Walk, earlier: Walk, end: Size, any_one: Bool) {
+  require later.has_region_answer(earlier, end, any_one)
+
+  claim later.extends(earlier)
+  claim every values: List<Int> {
+    if earlier.is_true_of(values)
+        and any_one
+          == any index in earlier.cursor..end { has_one(values[index], earlier.planes_left - 1) } {
+      later.is_true_of(values)
+    }
+  }
+
+  prove every index in earlier.cursor..end {
+    any_one or later.leading(index).adds_digit(earlier.leading(index), false)
+  }
+}
