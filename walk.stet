@@ -94,11 +94,13 @@ pub fn Walk.error_bound(self) -> u64 {
 // Takes eight answers, from the highest bit down. Any after the last question are padding.
 pub fn Walk.read_byte(edit self, byte: u8) {
   claim @extends(old self)
+  claim self == (old self).after_byte(byte)
 
   if @asks_for_eight_digits() { return @learn_eight_digits(byte) }
 
   for i in 0..8 {
     invariant @extends(old self)
+    invariant self == (old self).after_bits(byte, i)
 
     if not @is_complete() { @learn(bit_of(byte, i)) }
   }
@@ -109,6 +111,7 @@ pub fn Walk.write_byte(edit self, values: [Int]) -> u8 {
   require values.size == @size()
   proved require @is_true_of(values)
   claim @is_true_of(values)
+  claim self == (old self).after_byte(result)
 
   if @asks_for_eight_digits() {
     digits = eight_digits(values[@cursor..@cursor + 8], @planes_left - 1)
@@ -119,10 +122,14 @@ pub fn Walk.write_byte(edit self, values: [Int]) -> u8 {
   var byte = u8(0)
   for i in 0..8 {
     invariant @is_true_of(values)
+    invariant self == (old self).after_bits(byte, i)
+    invariant every later in i..8 { not bit_of(byte, later) }
 
     if not @is_complete() {
       answer = @true_answer(values)
+      spec earlier = byte
       byte |= u8(answer) << (7 - i)
+      proof later_bits_are_ignored(old self, earlier, byte, i)
       @learn(answer)
     }
   }

@@ -106,3 +106,28 @@ proof fn region_answer(later: Walk, earlier: Walk, end: Size, any_one: Bool) {
     any_one or later.leading(index).adds_digit(earlier.leading(index), false)
   }
 }
+
+// The walk that reading a byte leaves.
+pub spec fn Walk.after_byte(self, byte: u8) -> Walk {
+  opaque
+
+  if not @asks_for_eight_digits() { return @after_bits(byte, 8) }
+  var next = self
+  next.learn_eight_digits(byte)
+  next
+}
+
+spec fn Walk.after_bits(self, byte: u8, count: Int) -> Walk {
+  require 0 <= count <= 8
+
+  if count == 0 { return self }
+  var next = @after_bits(byte, count - 1)
+  if not next.is_complete() { next.learn(bit_of(byte, count - 1)) }
+  next
+}
+
+proof fn later_bits_are_ignored(walk: Walk, a: u8, b: u8, count: Int) {
+  require 0 <= count <= 8, every i in 0..count { bit_of(a, i) == bit_of(b, i) }
+
+  claim walk.after_bits(a, count) == walk.after_bits(b, count)
+}
