@@ -6,6 +6,8 @@
 
 pub module
 
+part proofs/sharpen
+
 must not panic
 
 import ./estimate { Digits, magnitude_of }
@@ -69,6 +71,8 @@ type Stage = in_header(List<u8>) | refused(Refusal) | in_planes(Walk)
 
 // Receives one stream. It has no estimates until the header has arrived.
 pub type Decoder { max_values: Size, stage: Stage }
+  claim if @stage is :in_header(start) { start.size < header_size }
+  claim if @stage is :in_planes(received) { received.size() <= @max_values }
 
 // A header alone can stand for any number of zeros, and the decoder takes 10 bytes of memory for
 // each value. So it refuses a stream of more than max_values.
@@ -78,10 +82,14 @@ pub fn Decoder.new(max_values: Size) -> Decoder { Decoder { max_values, stage: :
 // byte that was refused, and every later byte is refused too.
 pub fn Decoder.push(edit self, bytes: [u8]) fails Refusal {
   claim @is_no_wider_than(old self)
+  claim succeeds == (old self).accepts(bytes)
+  claim if succeeds { self == (old self).after(bytes) }
 
-  for byte in bytes {
+  for at, byte in bytes {
     invariant @is_no_wider_than(old self)
+    invariant self == (old self).after(bytes[..at]) and (old self).accepts(bytes[..at])
 
+    proof after_one_more(old self, bytes, at)
     @push_byte(byte)
   }
 }
@@ -97,6 +105,8 @@ pub spec fn Decoder.is_no_wider_than(self, earlier: Decoder) -> Bool {
 
 fn Decoder.push_byte(edit self, byte: u8) fails Refusal {
   claim @is_no_wider_than(old self)
+  claim succeeds == (old self).accepts_byte(byte)
+  claim self == (old self).after_byte(byte)
 
   match edit @stage {
     :in_header(start) => {
