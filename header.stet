@@ -13,6 +13,8 @@ pub const header_size = 11
 pub data Header { planes: Digits, value_count: u64 }
 
 pub fn Header.bytes(self) -> List<u8> {
+  claim result.size == header_size and Header.parse(result) == self
+
   var bytes: List<u8> = ['S', '1', u8(@planes)]
   bytes.put_be64(@value_count)
   bytes

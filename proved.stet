@@ -3,6 +3,32 @@
 // can't import it.
 import ./sharpen { Decoder }
 
+// Any prefix is accepted. If it has the header, each value is inside the interval that it's given.
+pub fn prefix_holds_every_value(values: [Int], max_values: Size, size: Size) -> Bool {
+  require values.size <= max_values
+  claim succeeds and result
+
+  encoded = sharpen.encode(values)
+  if size > encoded.bytes.size { return true }
+  proof sharpen.prefix_holds_values(encoded, values, max_values, size)
+  var decoder = Decoder.new(max_values)
+  decoder.push(encoded.bytes[..size])
+  shown = decoder.estimates() else return size < sharpen.header_size
+  shown.size == values.size
+    and values.size.all_below(i => shown[i].low <= values[i] <= shown[i].high)
+}
+
+pub fn complete_stream_restores_the_array(values: [Int], max_values: Size) -> Bool {
+  require values.size <= max_values
+  claim succeeds and result
+
+  encoded = sharpen.encode(values)
+  proof sharpen.prefix_holds_values(encoded, values, max_values, encoded.bytes.size)
+  var decoder = Decoder.new(max_values)
+  decoder.push(encoded.bytes)
+  decoder.exact_values() is some(restored) and restored == values
+}
+
 // Any bytes leave a decoder the same whether they come in two pieces or one, and are refused in the
 // same cases.
 pub fn pieces_make_no_difference(decoder: Decoder, first: [u8], second: [u8]) -> Bool {

@@ -11,10 +11,13 @@ part proofs/sharpen
 must not panic
 
 import ./estimate { Digits, magnitude_of }
-import ./header { Header, header_size }
+import ./header { Header }
 import ./walk { Walk }
 
 pub type Estimate = estimate.Estimate
+
+// The size of the shortest prefix that gives any estimates.
+pub const header_size = header.header_size
 
 // The shortest prefix that has this error bound.
 data Milestone { size: Size, error_bound: u64 }
@@ -23,19 +26,30 @@ data Milestone { size: Size, error_bound: u64 }
 pub type Encoded { pub readonly bytes: List<u8>, milestones: List<Milestone> }
 
 pub fn encode(values: [Int]) -> Encoded {
+  claim result.is_stream_of(values)
+
   planes = planes_needed(values)
   var bytes = Header { planes, value_count: u64(values.size) }.bytes()
   var sent = Walk.new(values.size, planes)
   var milestones = List<Milestone>()
+  spec start = sent
+  spec head = bytes
   while not sent.is_complete() {
-    invariant sent.is_true_of(values)
+    invariant bytes.size >= header_size and bytes[..header_size] == head
+    invariant sent.is_true_of(values) and sent == walk_at(start, bytes, bytes.size)
+    invariant every size in header_size..bytes.size {
+      walk_at(start, bytes, size).is_true_of(values)
+        and not walk_at(start, bytes, size).is_complete()
+    }
 
     error_bound = sent.error_bound()
     if milestones.last()?.error_bound != error_bound {
       milestones.push(Milestone { size: bytes.size, error_bound })
     }
 
+    spec earlier = bytes
     bytes.push(sent.write_byte(values))
+    proof later_bytes_are_ignored(start, earlier, bytes)
   }
 
   Encoded { bytes, milestones }
@@ -171,12 +185,22 @@ pub fn Decoder.estimate_at(self, index: Int) -> Estimate? {
 
 // Returns an estimate of each value, or none if the header hasn't arrived.
 pub fn Decoder.estimates(self) -> List<Estimate>? {
+  claim result?.size == @size()
+  claim if result is some(all) {
+    every index, shown in all { @estimate_at(index) == shown }
+  }
+
   :in_planes(received) = @stage else return none
   List.filled_by(received.size(), index => received.estimate_at(index))
 }
 
 // Returns the array that was encoded, or none if the stream isn't complete.
 pub fn Decoder.exact_values(self) -> List<Int>? {
+  claim (result is not none) == @is_complete()
+  claim every values: List<Int> {
+    if @is_complete() and @holds(values) { result == values }
+  }
+
   :in_planes(received) = @stage else return none
   if not received.is_complete() { return none }
   List.filled_by(received.size(), index => received.estimate_at(index).value)

@@ -2,6 +2,36 @@
 
 part of sharpen
 
+// The walk that a stream's first `size` bytes leave, if its header leaves `start`.
+spec fn walk_at(start: Walk, stream: [u8], size: Int) -> Walk {
+  require size <= stream.size
+
+  if size <= header_size {
+    start
+  } else {
+    walk_at(start, stream, size - 1).after_byte(stream[size - 1])
+  }
+}
+
+proof fn later_bytes_are_ignored(start: Walk, stream: [u8], longer: [u8]) {
+  require stream.is_prefix_of(longer)
+
+  claim every size in 0..=stream.size {
+    walk_at(start, stream, size) == walk_at(start, longer, size)
+  }
+}
+
+// Whether each prefix leaves a walk that's true of the values, and only the whole completes it.
+pub spec fn Encoded.is_stream_of(self, values: [Int]) -> Bool {
+  if @bytes.size < header_size { return false }
+  Header { planes, value_count } = Header.parse(@bytes[..header_size]) else return false
+  start = Walk.new(values.size, planes)
+  value_count == values.size and every size in header_size..=@bytes.size {
+    sent = walk_at(start, @bytes, size)
+    sent.is_true_of(values) and sent.is_complete() == (size == @bytes.size)
+  }
+}
+
 spec fn Decoder.after_byte(self, byte: u8) -> Decoder {
   opaque
 
@@ -51,4 +81,42 @@ pub proof fn pieces_join(decoder: Decoder, first: [u8], second: [u8]) {
   claim decoder.after(first).after(second) == decoder.after(first + second)
   claim (decoder.accepts(first) and decoder.after(first).accepts(second))
     == decoder.accepts(first + second)
+}
+
+// A decoder accepts any prefix of a stream, and its walk is then where the encoder's was.
+proof fn decoder_keeps_step(encoded: Encoded, values: [Int], max_values: Size, size: Int) {
+  require encoded.is_stream_of(values), values.size <= max_values, 0 <= size <= encoded.bytes.size
+
+  spec stream = encoded.bytes
+  spec fresh = Decoder.new(max_values)
+  spec stage = fresh.after(stream[..size]).stage
+  claim fresh.accepts(stream[..size]) and fresh.after(stream[..size]).max_values == max_values
+  claim if size < header_size { stage is :in_header(start) and start == stream[..size] }
+  claim if size >= header_size and Header.parse(stream[..header_size]) is some(head) {
+    stage == :in_planes(walk_at(Walk.new(values.size, head.planes), stream, size))
+  }
+
+  if size > 0 {
+    decoder_keeps_step(encoded, values, max_values, size - 1)
+    after_one_more(fresh, stream, size - 1)
+  }
+}
+
+// Whether the decoder has an interval for each value, with the value inside it.
+pub spec fn Decoder.holds(self, values: [Int]) -> Bool {
+  @size() == values.size and every index, value in values {
+    @estimate_at(index) is some(shown) and shown.low <= value <= shown.high
+  }
+}
+
+pub proof fn prefix_holds_values(encoded: Encoded, values: [Int], max_values: Size, size: Int) {
+  require encoded.is_stream_of(values), values.size <= max_values, 0 <= size <= encoded.bytes.size
+
+  spec decoder = Decoder.new(max_values).after(encoded.bytes[..size])
+  claim Decoder.new(max_values).accepts(encoded.bytes[..size])
+  claim if size < header_size { decoder.size() is none } else { decoder.holds(values) }
+  claim decoder.is_complete() == (size == encoded.bytes.size)
+
+  decoder_keeps_step(encoded, values, max_values, size)
+  if decoder.stage is :in_planes(received) { walk.intervals_hold_values(received, values) }
 }
