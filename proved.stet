@@ -1,6 +1,9 @@
 // The rules that take several calls to state. Each is a function that makes the real calls, and is
 // proved to return true for every input. This file has no "pub module" line, so the package's users
 // can't import it.
+
+must not panic
+
 import ./sharpen { Decoder }
 
 // Any prefix is accepted. If it has the header, each value is inside the interval that it's given.
@@ -27,6 +30,25 @@ pub fn complete_stream_restores_the_array(values: [Int], max_values: Size) -> Bo
   var decoder = Decoder.new(max_values)
   decoder.push(encoded.bytes)
   decoder.exact_values() is some(restored) and restored == values
+}
+
+// The suggested cut meets the tolerance, and no shorter prefix does.
+pub fn cut_is_the_shortest(values: [Int], max_values: Size, tolerance: u64, size: Size) -> Bool {
+  require values.size <= max_values
+  claim succeeds and result
+
+  encoded = sharpen.encode(values)
+  cut = encoded.cut_for(tolerance)
+  if size > cut { return true }
+  proof sharpen.cut_is_shortest(encoded, values, max_values, tolerance, size)
+  proof sharpen.prefix_holds_values(encoded, values, max_values, size)
+  var decoder = Decoder.new(max_values)
+  decoder.push(encoded.bytes[..size])
+  meets = decoder.estimates() is some(shown)
+    and shown.all(
+      one => i128(one.value) - one.low <= tolerance and i128(one.high) - one.value <= tolerance
+    )
+  meets == (size == cut)
 }
 
 // Any bytes leave a decoder the same whether they come in two pieces or one, and are refused in the

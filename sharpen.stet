@@ -24,6 +24,7 @@ data Milestone { size: Size, error_bound: u64 }
 
 // The bound changes at most twice in a plane, so there are few milestones.
 pub type Encoded { pub readonly bytes: List<u8>, milestones: List<Milestone> }
+  claim every milestone in @milestones { milestone.size <= @bytes.size }
 
 pub fn encode(values: [Int]) -> Encoded {
   claim result.is_stream_of(values)
@@ -42,7 +43,10 @@ pub fn encode(values: [Int]) -> Encoded {
         and not walk_at(start, bytes, size).is_complete()
     }
 
+    invariant are_milestones(milestones, start, bytes)
+
     error_bound = sent.error_bound()
+    spec were = milestones
     if milestones.last()?.error_bound != error_bound {
       milestones.push(Milestone { size: bytes.size, error_bound })
     }
@@ -50,6 +54,7 @@ pub fn encode(values: [Int]) -> Encoded {
     spec earlier = bytes
     bytes.push(sent.write_byte(values))
     proof later_bytes_are_ignored(start, earlier, bytes)
+    proof milestones_keep_up(were, milestones, start, earlier, bytes)
   }
 
   Encoded { bytes, milestones }
@@ -58,6 +63,15 @@ pub fn encode(values: [Int]) -> Encoded {
 // Returns the size of the shortest prefix that gives a decoder an error bound of at most the
 // tolerance. For a tolerance of 0, that's the whole stream.
 pub fn Encoded.cut_for(self, tolerance: u64) -> Size {
+  claim result <= @bytes.size
+  claim every start: Walk {
+    if @bytes.size >= header_size and are_milestones(@milestones, start, @bytes) {
+      header_size <= result
+        and (result == @bytes.size or error_at(start, @bytes, result) <= tolerance)
+        and every size in header_size..result { error_at(start, @bytes, size) > tolerance }
+    }
+  }
+
   @milestones.first_where(milestone => milestone.error_bound <= tolerance)?.size else @bytes.size
 }
 

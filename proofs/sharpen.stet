@@ -21,15 +21,70 @@ proof fn later_bytes_are_ignored(start: Walk, stream: [u8], longer: [u8]) {
   }
 }
 
+spec fn error_at(start: Walk, stream: [u8], size: Int) -> u64 {
+  opaque
+
+  require size <= stream.size
+
+  walk_at(start, stream, size).error_bound()
+}
+
+// Whether the milestones are in order, and have the error bound of every prefix short of the whole.
+spec fn are_milestones(milestones: [Milestone], start: Walk, stream: [u8]) -> Bool {
+  (every milestone in milestones {
+    header_size <= milestone.size < stream.size
+      and error_at(start, stream, milestone.size) == milestone.error_bound
+  })
+    and (every j in 0..milestones.size {
+      every i in 0..j { milestones[i].size < milestones[j].size }
+    })
+    and every size in header_size..stream.size {
+      any milestone in milestones {
+        milestone.size <= size and milestone.error_bound == error_at(start, stream, size)
+      }
+    }
+}
+
+proof fn milestones_keep_up(
+  were: [Milestone],
+  milestones: [Milestone],
+  start: Walk,
+  stream: [u8],
+  longer: [u8],
+) {
+  require stream.is_prefix_of(longer), header_size <= stream.size, longer.size == stream.size + 1
+  require are_milestones(were, start, stream)
+
+  spec error_bound = walk_at(start, stream, stream.size).error_bound()
+
+  require milestones
+    == (if were.last()?.error_bound == error_bound {
+      were
+    } else {
+      were + [Milestone { size: stream.size, error_bound }]
+    })
+
+  claim are_milestones(milestones, start, longer)
+
+  later_bytes_are_ignored(start, stream, longer)
+  prove every size in 0..=stream.size {
+    error_at(start, stream, size) == error_at(start, longer, size)
+  }
+
+  prove milestones[milestones.size - 1].error_bound == error_at(start, longer, stream.size)
+}
+
 // Whether each prefix leaves a walk that's true of the values, and only the whole completes it.
 pub spec fn Encoded.is_stream_of(self, values: [Int]) -> Bool {
   if @bytes.size < header_size { return false }
   Header { planes, value_count } = Header.parse(@bytes[..header_size]) else return false
   start = Walk.new(values.size, planes)
-  value_count == values.size and every size in header_size..=@bytes.size {
-    sent = walk_at(start, @bytes, size)
-    sent.is_true_of(values) and sent.is_complete() == (size == @bytes.size)
-  }
+  are_milestones(@milestones, start, @bytes)
+    and value_count == values.size
+    and every size in header_size..=@bytes.size {
+      sent = walk_at(start, @bytes, size)
+      sent.is_true_of(values) and sent.is_complete() == (size == @bytes.size)
+    }
 }
 
 spec fn Decoder.after_byte(self, byte: u8) -> Decoder {
@@ -119,4 +174,26 @@ pub proof fn prefix_holds_values(encoded: Encoded, values: [Int], max_values: Si
 
   decoder_keeps_step(encoded, values, max_values, size)
   if decoder.stage is :in_planes(received) { walk.intervals_hold_values(received, values) }
+}
+
+pub proof fn cut_is_shortest(
+  encoded: Encoded,
+  values: [Int],
+  max_values: Size,
+  tolerance: u64,
+  size: Int,
+) {
+  require encoded.is_stream_of(values),
+    values.size <= max_values,
+    0 <= size <= encoded.cut_for(tolerance)
+
+  claim (Decoder.new(max_values).after(encoded.bytes[..size]).error_bound() is some(bound)
+      and bound <= tolerance)
+    == (size == encoded.cut_for(tolerance))
+
+  decoder_keeps_step(encoded, values, max_values, size)
+  if Header.parse(encoded.bytes[..header_size]) is some(head) {
+    spec start = Walk.new(values.size, head.planes)
+    prove error_at(start, encoded.bytes, size) == walk_at(start, encoded.bytes, size).error_bound()
+  }
 }
