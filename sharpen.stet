@@ -28,6 +28,7 @@ pub type Encoded { pub readonly bytes: List<u8>, milestones: List<Milestone> }
 
 pub fn encode(values: [Int]) -> Encoded {
   claim result.is_stream_of(values)
+  claim terminates
 
   planes = planes_needed(values)
   var bytes = Header { planes, value_count: u64(values.size) }.bytes()
@@ -36,6 +37,7 @@ pub fn encode(values: [Int]) -> Encoded {
   spec start = sent
   spec head = bytes
   while not sent.is_complete() {
+    decreases (sent.work_left().0, sent.work_left().1, sent.work_left().2)
     invariant bytes.size >= header_size and bytes[..header_size] == head
     invariant sent.is_true_of(values) and sent == walk_at(start, bytes, bytes.size)
     invariant every size in header_size..bytes.size {
@@ -110,6 +112,7 @@ pub fn Decoder.new(max_values: Size) -> Decoder { Decoder { max_values, stage: :
 // byte that was refused, and every later byte is refused too.
 pub fn Decoder.push(edit self, bytes: [u8]) fails Refusal {
   claim @is_no_wider_than(old self)
+  claim terminates
   claim succeeds == (old self).accepts(bytes)
   claim if succeeds { self == (old self).after(bytes) }
 

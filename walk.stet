@@ -112,6 +112,7 @@ pub fn Walk.write_byte(edit self, values: [Int]) -> u8 {
   proved require @is_true_of(values)
   claim @is_true_of(values)
   claim self == (old self).after_byte(result)
+  claim (old self).is_complete() or @is_ahead_of(old self)
 
   if @asks_for_eight_digits() {
     digits = eight_digits(values[@cursor..@cursor + 8], @planes_left - 1)
@@ -123,6 +124,8 @@ pub fn Walk.write_byte(edit self, values: [Int]) -> u8 {
   for i in 0..8 {
     invariant @is_true_of(values)
     invariant self == (old self).after_bits(byte, i)
+    invariant self == old self or @is_ahead_of(old self)
+    invariant i == 0 or (old self).is_complete() or @is_ahead_of(old self)
     invariant every later in i..8 { not bit_of(byte, later) }
 
     if not @is_complete() {
@@ -190,7 +193,7 @@ fn Walk.true_answer(self, values: [Int]) -> Bool {
 // Records the answer to the current question. Either answer is possible for any question.
 fn Walk.learn(edit self, answer: Bool) {
   require not @is_complete()
-  claim @extends(old self)
+  claim @extends(old self) and @is_ahead_of(old self)
   claim every values: List<Int> {
     if (old self).is_true_of(values) and answer == (old self).true_answer(values) {
       @is_true_of(values)
@@ -215,7 +218,7 @@ fn Walk.learn(edit self, answer: Bool) {
 
 fn Walk.learn_digit(edit self, is_one: Bool, is_negative: Bool) {
   require not @is_complete()
-  claim @has_digit_answer(old self, is_one, is_negative)
+  claim @has_digit_answer(old self, is_one, is_negative) and @is_ahead_of(old self)
 
   (index, plane) = (@cursor, @planes_left - 1)
   @search_end = none
@@ -236,7 +239,7 @@ fn Walk.learn_digit(edit self, is_one: Bool, is_negative: Bool) {
 fn Walk.learn_region(edit self, end: Size, any_one: Bool) {
   require not @is_complete(), @cursor < end <= @size()
   require if @search_end is some(search_end) { end < search_end }
-  claim @has_region_answer(old self, end, any_one)
+  claim @has_region_answer(old self, end, any_one) and @is_ahead_of(old self)
 
   if @search_end is some(search_end) {
     level = level_of_half(search_end - @cursor)
@@ -276,7 +279,7 @@ fn Walk.learn_eight_digits(edit self, byte: u8) {
     }
   }
 
-  claim @extends(old self)
+  claim @extends(old self) and @is_ahead_of(old self)
 
   (start, plane) = (@cursor, @planes_left - 1)
   @search_end = none

@@ -8,6 +8,14 @@ pub spec fn Walk.extends(self, earlier: Walk) -> Bool {
     and every index in 0..@size() { @leading(index).extends(earlier.leading(index)) }
 }
 
+// The planes that are left, the values left in this plane, and the size of the search. Each answer
+// makes one of them smaller, and leaves those before it alone.
+pub spec fn Walk.work_left(self) -> (Int, Int, Int) {
+  (@planes_left, @size() - @cursor, (@search_end else @size() + 1) - @cursor)
+}
+
+pub spec fn Walk.is_ahead_of(self, earlier: Walk) -> Bool { @work_left() < earlier.work_left() }
+
 pub proof fn intervals_narrow(later: Walk, earlier: Walk) {
   require later.extends(earlier)
 
