@@ -55,7 +55,6 @@ pub fn encode(values: [Int]) -> Encoded {
 
     spec earlier = bytes
     bytes.push(sent.write_byte(values))
-    proof later_bytes_are_ignored(start, earlier, bytes)
     proof milestones_keep_up(were, milestones, start, earlier, bytes)
   }
 
@@ -117,10 +116,8 @@ pub fn Decoder.push(edit self, bytes: [u8]) fails Refusal {
   claim if succeeds { self == (old self).after(bytes) }
 
   for at, byte in bytes {
-    invariant @is_no_wider_than(old self)
     invariant self == (old self).after(bytes[..at]) and (old self).accepts(bytes[..at])
 
-    proof after_one_more(old self, bytes, at)
     @push_byte(byte)
   }
 }

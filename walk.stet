@@ -99,7 +99,6 @@ pub fn Walk.read_byte(edit self, byte: u8) {
   if @asks_for_eight_digits() { return @learn_eight_digits(byte) }
 
   for i in 0..8 {
-    invariant @extends(old self)
     invariant self == (old self).after_bits(byte, i)
 
     if not @is_complete() { @learn(bit_of(byte, i)) }
@@ -122,9 +121,7 @@ pub fn Walk.write_byte(edit self, values: [Int]) -> u8 {
 
   var byte = u8(0)
   for i in 0..8 {
-    invariant @is_true_of(values)
     invariant self == (old self).after_bits(byte, i)
-    invariant self == old self or @is_ahead_of(old self)
     invariant i == 0 or (old self).is_complete() or @is_ahead_of(old self)
     invariant every later in i..8 { not bit_of(byte, later) }
 

@@ -53,9 +53,7 @@ pub proof fn more_digits_narrow(later: Leading, earlier: Leading) {
 
   spec furthest = later.known | all_ones(later.missing)
   spec was_furthest = earlier.known | all_ones(earlier.missing)
-  prove ends_in_zeros(earlier.known, earlier.missing) by bits
   prove earlier.known <= later.known <= furthest <= was_furthest by bits
-  prove earlier.known == 0 or (earlier.known < 1 << 63) == (was_furthest < 1 << 63) by bits
 }
 
 proof fn error_of(digits: Leading) {
@@ -69,10 +67,6 @@ proof fn error_of(digits: Leading) {
     } else {
       1 << (digits.missing - 1)
     })
-
-  spec furthest = digits.known | all_ones(digits.missing)
-  prove furthest == digits.known + all_ones(digits.missing) by bits
-  prove digits.known == 0 or (digits.known < 1 << 63) == (furthest < 1 << 63) by bits
 }
 
 // An estimate is no worse than one that lacks more digits, or as many and its sign too.
@@ -83,6 +77,7 @@ pub proof fn compare_errors(a: Leading, b: Leading) {
     a.estimate().error_bound() <= b.estimate().error_bound()
   }
 
+  // Both errors have a closed form, and those are easy to compare.
   error_of(a)
   error_of(b)
 }

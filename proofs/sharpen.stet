@@ -13,14 +13,6 @@ spec fn walk_at(start: Walk, stream: [u8], size: Int) -> Walk {
   }
 }
 
-proof fn later_bytes_are_ignored(start: Walk, stream: [u8], longer: [u8]) {
-  require stream.is_prefix_of(longer)
-
-  claim every size in 0..=stream.size {
-    walk_at(start, stream, size) == walk_at(start, longer, size)
-  }
-}
-
 spec fn error_at(start: Walk, stream: [u8], size: Int) -> u64 {
   opaque
 
@@ -65,13 +57,6 @@ proof fn milestones_keep_up(
     })
 
   claim are_milestones(milestones, start, longer)
-
-  later_bytes_are_ignored(start, stream, longer)
-  prove every size in 0..=stream.size {
-    error_at(start, stream, size) == error_at(start, longer, size)
-  }
-
-  prove milestones[milestones.size - 1].error_bound == error_at(start, longer, stream.size)
 }
 
 // Whether each prefix leaves a walk that's true of the values, and only the whole completes it.
