@@ -26,6 +26,7 @@ data Milestone { size: Size, error_bound: u64 }
 pub type Encoded { pub readonly bytes: List<u8>, milestones: List<Milestone> }
   claim every milestone in @milestones { milestone.size <= @bytes.size }
 
+// Encodes any array of Ints. What the claim means for a decoder is spelled out in proved.stet.
 pub fn encode(values: [Int]) -> Encoded {
   claim result.is_stream_of(values)
   claim terminates
@@ -65,6 +66,8 @@ pub fn encode(values: [Int]) -> Encoded {
 // tolerance. For a tolerance of 0, that's the whole stream.
 pub fn Encoded.cut_for(self, tolerance: u64) -> Size {
   claim result <= @bytes.size
+
+  // An earlier prefix's bound is over the tolerance, and this one's isn't.
   claim every start: Walk {
     if @bytes.size >= header_size and are_milestones(@milestones, start, @bytes) {
       header_size <= result
@@ -101,6 +104,7 @@ type Stage = in_header(List<u8>) | refused(Refusal) | in_planes(Walk)
 // Receives one stream. It has no estimates until the header has arrived.
 pub type Decoder { max_values: Size, stage: Stage }
   claim if @stage is :in_header(start) { start.size < header_size }
+  // It never holds more values than its user allowed.
   claim if @stage is :in_planes(received) { received.size() <= @max_values }
 
 // A header alone can stand for any number of zeros, and the decoder takes 10 bytes of memory for
@@ -112,6 +116,8 @@ pub fn Decoder.new(max_values: Size) -> Decoder { Decoder { max_values, stage: :
 pub fn Decoder.push(edit self, bytes: [u8]) fails Refusal {
   claim @is_no_wider_than(old self)
   claim terminates
+
+  // What happens depends only on the bytes, and not on how they're split among calls.
   claim succeeds == (old self).accepts(bytes)
   claim if succeeds { self == (old self).after(bytes) }
 

@@ -213,6 +213,7 @@ fn Walk.learn(edit self, answer: Bool) {
   }
 }
 
+// Adds a digit to the value at the cursor, and moves past it.
 fn Walk.learn_digit(edit self, is_one: Bool, is_negative: Bool) {
   require not @is_complete()
   claim @has_digit_answer(old self, is_one, is_negative) and @is_ahead_of(old self)
@@ -222,10 +223,13 @@ fn Walk.learn_digit(edit self, is_one: Bool, is_negative: Bool) {
   @move_to(index + 1)
   @known[index] = with_digit(@known[index], plane, is_one)
   @is_negative[index] = is_negative
+
+  // zeros_end only moves down, so all of these scans together pass over the array once.
   if index + 1 == @zeros_end {
     @zeros_end = (@known[..=index].find_last_where(known => known == 0) else -1) + 1
   }
 
+  // Naming the new digit brings in the lemmas about adds_digit.
   prove Leading {
     known: @known[index],
     is_negative: (old @is_negative)[index],
@@ -233,6 +237,7 @@ fn Walk.learn_digit(edit self, is_one: Bool, is_negative: Bool) {
   }.adds_digit((old self).leading(index), is_one)
 }
 
+// Records whether any value from the cursor up to `end` has a 1.
 fn Walk.learn_region(edit self, end: Size, any_one: Bool) {
   require not @is_complete(), @cursor < end <= @size()
   require if @search_end is some(search_end) { end < search_end }
