@@ -82,10 +82,17 @@ pub proof fn compare_errors(a: Leading, b: Leading) {
   error_of(b)
 }
 
+// A proof's numbers have no limit, and the code's functions only take those that fit in an Int.
+spec fn is_int(value: Int) -> Bool { Int.min_value() <= value <= Int.max_value() }
+
 // Whether a value's magnitude has no more than this many digits.
-pub spec fn fits(value: Int, digits: Digits) -> Bool { magnitude_of(value) <= all_ones(digits) }
+pub spec fn fits(value: Int, digits: Digits) -> Bool {
+  is_int(value) and magnitude_of(value) <= all_ones(digits)
+}
 
 pub spec fn all_digits(value: Int) -> Leading {
+  require is_int(value)
+
   Leading { known: magnitude_of(value), is_negative: value < 0, missing: 0 }
 }
 
@@ -93,7 +100,7 @@ pub spec fn all_digits(value: Int) -> Leading {
 pub spec fn Leading.is_true_of(self, value: Int) -> Bool {
   opaque
 
-  all_digits(value).extends(self)
+  is_int(value) and all_digits(value).extends(self)
 }
 
 pub proof fn zeros_are_true(digits: Leading, value: Int) {
