@@ -1,3 +1,69 @@
 # sharpen
-Encodes an array of integers from its most significant bits downward, so that any prefix of the
-bytes gives an approximation with a guaranteed error bound.
+Encodes an array of integers from its most significant bits downward, so that any prefix of the bytes gives an approximation with a guaranteed error bound. A viewer on a slow link can show a rough version of a large array at once, and sharpen it as more bytes come.
+
+Add it to a program with `stet add PATH_TO_THIS_FOLDER local/sharpen`.
+
+```stet
+import local/sharpen
+
+fn main() {
+  // The sender asks how many bytes it takes for every value to be right to within 100.
+  encoded = sharpen.encode([0, 0, 0, 0, 900, -1250, 37, 0])
+  cut = encoded.cut_for(100)
+
+  // The viewer takes bytes whenever they come, in pieces of any size.
+  var decoder = sharpen.Decoder.new(max_values: 1_000_000)
+  decoder.push(encoded.bytes[..cut])
+  if decoder.estimate_at(5) is some(shown) {
+    Console.print("about {shown.value}, between {shown.low} and {shown.high}")
+  }
+
+  decoder.push(encoded.bytes[cut..])
+  if decoder.exact_values() is some(values) { Console.print("exactly {values[5]}") }
+}
+```
+```text
+about -1247, between -1279 and -1216
+exactly -1250
+```
+
+demo/main.stet draws a signal of 72,000 values as it sharpens. Build it with `stet build demo/main.stet -o tmp/demo`, and run tmp/demo.
+
+| Call | What it does |
+|-|-|
+| `encode(values)` | Encodes any array of Ints. The result's `bytes` are the stream. |
+| `encoded.cut_for(tolerance)` | Returns the size of the shortest prefix whose estimates are all within the tolerance of both ends of their intervals. |
+| `Decoder.new(max_values)` | Makes a decoder for one stream. It takes 10 bytes of memory for each value, so choose a limit that you can afford. |
+| `decoder.push(bytes)` | Takes the next bytes. It fails with `:not_a_stream`, `:too_many_values` or `:bytes_after_end`. |
+| `decoder.estimate_at(index)`, `estimates()` | Return one estimate or all of them. Each has a `value`, a `low`, a `high` and an `error_bound()`. |
+| `decoder.error_bound()` | Returns the largest error bound of any estimate, in constant time. |
+| `decoder.size()` | Returns the number of values. |
+| `decoder.is_complete()`, `exact_values()` | Say whether the whole stream has come, and return the array if it has. |
+
+The decoder's size, estimates and error bound are none until the header has arrived, which is the first 11 bytes (`header_size`). Tolerances and error bounds are u64s, since a bound can be 2^63.
+
+## How it works
+The stream has one bit plane after another: the same binary digit of every value's magnitude, from the highest digit down. One bit dismisses a whole region that's still zero, and a value's sign follows its first 1. header.stet and walk.stet describe the format.
+
+Only zeros are cheap, so subtract any large baseline first. There's no checksum: the guarantees are for bytes that arrive unchanged and in order.
+
+Ten million 16-bit values take about a second to encode on one core, and 64-bit ones two or three. Decoding is quicker. test/large.stet times that when it's built and given the number of values.
+
+## What's proved
+For every array of Ints, and any decoder whose `max_values` allows it (proved.stet):
+- Every prefix of the stream is accepted. If it has the header, every true value lies inside its interval.
+- The complete stream restores the array exactly.
+- The suggested cut meets the tolerance, and no shorter prefix does.
+
+For any bytes at all, even damaged ones:
+- More bytes never move either end of an interval outward.
+- Splitting the bytes into pieces doesn't change whether they're accepted, or the decoder that they leave if they are.
+- `error_bound()` is that of the worst estimate.
+- A decoder never holds more than `max_values` values.
+
+`encode` and `push` are also proved always to finish, and no call panics, short of running out of memory.
+
+## What's only tested
+- That the bytes are in the format described, and so that zeros are dismissed by the region and the stream is short. The encoder is compared with a plain one, and with streams worked by hand.
+- That an estimate is the middle of its interval.
+- Which failure a bad stream gets, and that a failure keeps what came before it.
