@@ -113,6 +113,19 @@ proof fn region_answer(later: Walk, earlier: Walk, end: Size, any_one: Bool) {
   prove every index in earlier.cursor..end {
     any_one or later.leading(index).adds_digit(earlier.leading(index), false)
   }
+
+  // A dismissed value gains a 0, which is its true digit, and the others stay as they were.
+  prove every values: List<Int> {
+    every index in 0..min(values.size, later.size()) {
+      is_dismissed = not any_one and earlier.cursor <= index < end
+      if earlier.leading(index).is_true_of(values[index])
+          and not (is_dismissed and has_one(values[index], earlier.planes_left - 1)) {
+        later.leading(index).is_true_of(values[index])
+      }
+    }
+  } by {
+    estimate.true_digit(later.leading(index), earlier.leading(index), false, values[index])
+  }
 }
 
 // The walk that reading a byte leaves.
