@@ -1,7 +1,8 @@
-import system { no_limit }
+// This is more than any test's array. With no limit, a damaged header could fill the memory.
+const max_values = 100_000
 
 fn decoded(bytes: [u8]) -> Decoder {
-  var decoder = Decoder.new(no_limit)
+  var decoder = Decoder.new(max_values)
   decoder.push(bytes)
   decoder
 }
@@ -44,7 +45,7 @@ test "the pieces that the bytes come in make no difference" (values: List<i16>, 
 }
 
 test "bytes of another format are refused, and so is all that follows" {
-  var decoder = Decoder.new(no_limit)
+  var decoder = Decoder.new(max_values)
   expect decoder.push("<html><body>") fails :not_a_stream
   expect decoder.push(encode([1]).bytes) fails :not_a_stream
   expect decoder.size() is none
