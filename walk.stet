@@ -99,6 +99,7 @@ pub fn Walk.read_byte(edit self, byte: u8) {
   if @asks_for_eight_digits() { return @learn_eight_digits(byte) }
 
   for i in 0..8 {
+    // write_byte's loop keeps the same invariant, which is why the two sides stay in step.
     invariant self == (old self).after_bits(byte, i)
 
     if not @is_complete() { @learn(bit_of(byte, i)) }

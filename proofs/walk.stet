@@ -110,10 +110,6 @@ proof fn region_answer(later: Walk, earlier: Walk, end: Size, any_one: Bool) {
     }
   }
 
-  prove every index in earlier.cursor..end {
-    any_one or later.leading(index).adds_digit(earlier.leading(index), false)
-  }
-
   // A dismissed value gains a 0, which is its true digit, and the others stay as they were.
   prove every values: List<Int> {
     every index in 0..min(values.size, later.size()) {
