@@ -17,8 +17,8 @@
 
 ## Other rules that a user would notice
 - When an interval has two middle values, the estimate is the one nearer to zero.
-- The interval of the lowest Int reaches upward from it, with the same width as any
-  other's, so it only becomes exact with the last plane. Its estimate is the lower middle value.
+- Once the lowest Int's sign has come, its interval reaches upward from it, with the same width as
+  any other's, so it only becomes exact with the last plane. Its estimate is the lower middle value.
 - A failed push keeps all that came before the byte that was refused, and every later byte is
   refused too.
 - The bits that pad the last byte are written as zeros, and are ignored when they're read.

@@ -52,12 +52,14 @@ Ten million 16-bit values take about a second to encode on one core, and 64-bit 
 ## What's proved
 For every array of Ints, and any decoder whose `max_values` allows it (proved.stet):
 - Every prefix of the stream is accepted. If it has the header, every true value lies inside its interval.
+- An estimate with two middle values to choose from is the one nearer to zero, or the lower one for the lowest Int once its sign has come.
 - The complete stream restores the array exactly.
 - The suggested cut meets the tolerance, and no shorter prefix does.
 
 For any bytes at all, even damaged ones:
 - More bytes never move either end of an interval outward.
 - Splitting the bytes into pieces doesn't change whether they're accepted, or the decoder that they leave if they are.
+- Each estimate is a middle value of its interval.
 - `error_bound()` is that of the worst estimate.
 - A decoder never holds more than `max_values` values.
 
@@ -65,5 +67,4 @@ For any bytes at all, even damaged ones:
 
 ## What's only tested
 - That the bytes are in the format described, and so that zeros are dismissed by the region and the stream is short. The encoder is compared with a plain one, and with streams worked by hand.
-- That an estimate is the middle of its interval.
 - Which failure a bad stream gets, and that a failure keeps what came before it.

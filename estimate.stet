@@ -21,6 +21,16 @@ pub spec fn Estimate.is_inside(self, other: Estimate) -> Bool {
   other.low <= @low and @high <= other.high
 }
 
+// Whether no other number in the interval is nearer to its middle.
+pub spec fn Estimate.is_in_middle(self) -> Bool { -1 <= @low + @high - 2 * @value <= 1 }
+
+// Whether this is the right middle value for the true one. Of two, that's the one nearer to zero,
+// which is how `/` rounds, but it's the lower one for the lowest Int once its sign is known.
+pub spec fn Estimate.is_middle_for(self, true_value: Int) -> Bool {
+  is_lowest = true_value == Int.min_value() and @high < 0
+  @value == (if is_lowest { (@low + @high).floor_div(2) } else { (@low + @high) / 2 })
+}
+
 pub fn magnitude_of(value: Int) -> u64 {
   if value < 0 { u64(0) -% u64.wrap(value) } else { u64(value) }
 }
@@ -41,6 +51,10 @@ pub data Leading { known: u64, is_negative: Bool, missing: Digits }
 pub fn Leading.estimate(self) -> Estimate {
   require @known & all_ones(@missing) == 0
   claim (result.low == result.high) == (@missing == 0)
+  claim result.is_in_middle()
+
+  // Once the sign is known, the interval has just the numbers that the missing digits could make.
+  claim if @known != 0 { result.high - result.low + 1 == 1 << @missing }
 
   if @known == 0 {
     if @missing == 64 {

@@ -9,6 +9,14 @@ test "estimates, worked by hand" {
   expect estimate_of(5, true, 0) == Estimate { value: -5, low: -5, high: -5 }
 }
 
+test "the lowest Int's interval reaches upward, and its estimate is the lower middle value" {
+  (known, low) = (u64(1) << 63, Int.min_value())
+  expect estimate_of(known, true, 63) == Estimate { value: -(1 << 62) - 1, low, high: -1 }
+  expect estimate_of(known, true, 3) == Estimate { value: low + 3, low, high: low + 7 }
+  expect estimate_of(known, true, 1) == Estimate { value: low, low, high: low + 1 }
+  expect estimate_of(known, true, 0) == Estimate { value: low, low, high: low }
+}
+
 test "the error bound is the distance to the further end" {
   expect Estimate { value: 43, low: 40, high: 47 }.error_bound() == 4
   expect Estimate { value: -43, low: -47, high: -40 }.error_bound() == 4

@@ -21,6 +21,25 @@ pub fn prefix_holds_every_value(values: [Int], max_values: Size, size: Size) -> 
     and values.size.all_below(i => shown[i].low <= values[i] <= shown[i].high)
 }
 
+// An estimate is its interval's middle. Of two, it's the one nearer to zero, or the lower one for
+// the lowest Int once its sign has come.
+pub fn estimate_is_the_middle(values: [Int], max_values: Size, size: Size, index: Size) -> Bool {
+  require values.size <= max_values, index < values.size
+  claim succeeds and result
+
+  encoded = sharpen.encode(values)
+  if not (sharpen.header_size <= size <= encoded.bytes.size) { return true }
+  proof sharpen.prefix_holds_values(encoded, values, max_values, size)
+  proof sharpen.prefix_gives_middles(encoded, values, max_values, size)
+  var decoder = Decoder.new(max_values)
+  decoder.push(encoded.bytes[..size])
+  shown = decoder.estimate_at(index) else return false
+  (below, above) = (i128(shown.value) - shown.low, i128(shown.high) - shown.value)
+  if below == above { return true }
+  is_lower = shown.low > 0 or (values[index] == Int.min_value() and shown.high < 0)
+  if is_lower { above == below + 1 } else { below == above + 1 }
+}
+
 pub fn complete_stream_restores_the_array(values: [Int], max_values: Size) -> Bool {
   require values.size <= max_values
   claim succeeds and result

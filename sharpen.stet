@@ -199,6 +199,9 @@ pub spec fn Decoder.meets(self, tolerance: u64) -> Bool {
 
 // Returns none if the header hasn't arrived, or the index is outside the array.
 pub fn Decoder.estimate_at(self, index: Int) -> Estimate? {
+  claim (result is not none) == (@size() is some(size) and 0 <= index < size)
+  claim if result is some(shown) { shown.is_in_middle() }
+
   :in_planes(received) = @stage else return none
   if 0 <= index < received.size() { received.estimate_at(index) } else { none }
 }

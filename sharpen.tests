@@ -21,6 +21,16 @@ test "a stream, worked by hand" {
   expect decoded(bytes).estimate_at(each(-1, 4)) is none
 }
 
+test "the lowest Int is estimated as 0 until its sign comes, and is exact only at the end" {
+  low = Int.min_value()
+  bytes = encode([low]).bytes
+  expect bytes[header_size..] == [0b11_000000, 0, 0, 0, 0, 0, 0, 0, 0]
+
+  expect decoded(bytes[..11]).estimate_at(0) == Estimate { value: 0, low, high: Int.max_value() }
+  expect decoded(bytes[..19]).estimate_at(0) == Estimate { value: low, low, high: low + 1 }
+  expect decoded(bytes).estimate_at(0) == Estimate { value: low, low, high: low }
+}
+
 test "an array that's empty or all zeros is just a header" {
   values = List.filled(each(0, 1, 1000), 0)
   bytes = encode(values).bytes

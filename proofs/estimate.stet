@@ -134,3 +134,9 @@ pub proof fn true_digits_hold_value(digits: Leading, value: Int) {
 
   more_digits_narrow(all_digits(value), digits)
 }
+
+pub proof fn true_digits_give_middle(digits: Leading, value: Int) {
+  require digits.is_true_of(value)
+
+  claim digits.estimate().is_middle_for(value)
+}

@@ -161,6 +161,18 @@ pub proof fn prefix_holds_values(encoded: Encoded, values: [Int], max_values: Si
   if decoder.stage is :in_planes(received) { walk.intervals_hold_values(received, values) }
 }
 
+pub proof fn prefix_gives_middles(encoded: Encoded, values: [Int], max_values: Size, size: Int) {
+  require encoded.is_stream_of(values), values.size <= max_values, 0 <= size <= encoded.bytes.size
+
+  spec decoder = Decoder.new(max_values).after(encoded.bytes[..size])
+  claim every index, value in values {
+    if decoder.estimate_at(index) is some(shown) { shown.is_middle_for(value) }
+  }
+
+  decoder_keeps_step(encoded, values, max_values, size)
+  if decoder.stage is :in_planes(received) { walk.estimates_are_middles(received, values) }
+}
+
 pub proof fn cut_is_shortest(
   encoded: Encoded,
   values: [Int],

@@ -45,6 +45,14 @@ pub proof fn intervals_hold_values(walk: Walk, values: [Int]) {
   }
 }
 
+pub proof fn estimates_are_middles(walk: Walk, values: [Int]) {
+  require walk.is_true_of(values)
+
+  claim every index, value in values { walk.estimate_at(index).is_middle_for(value) } by {
+    estimate.true_digits_give_middle(walk.leading(index), value)
+  }
+}
+
 // Whether this is the earlier walk, with one more digit of the value that was at its cursor.
 spec fn Walk.has_digit_answer(self, earlier: Walk, is_one: Bool, is_negative: Bool) -> Bool {
   plane = earlier.planes_left - 1
