@@ -61,10 +61,10 @@ test "bytes of another format are refused, and so is all that follows" {
   expect decoder.size() is none
 }
 
-test "a stream of more than max_values is refused" {
+test "a stream of more than max_values is refused, with its number of values" {
   value_count = each(u64(4), u64.max_value())
   var decoder = Decoder.new(3)
-  expect decoder.push(Header { planes: 0, value_count }.bytes()) fails :too_many_values(_)
+  expect decoder.push(Header { planes: 0, value_count }.bytes()) fails :too_many_values(value_count)
   expect decoder.size() is none
 }
 
@@ -73,6 +73,20 @@ test "bytes after the end are refused, and the array is kept" {
   expect decoder.push(encode([7, -7]).bytes + [0]) fails :bytes_after_end
   expect decoder.push([0]) fails :bytes_after_end
   expect decoder.exact_values() == [7, -7]
+}
+
+// Returns what a user is told about these bytes.
+fn message_for(bytes: [u8]) -> Text {
+  var decoder = Decoder.new(3)
+  decoder.push(bytes) catch refusal { return "{refusal}" }
+  "accepted"
+}
+
+test message_for {
+  "<html><body>"                => "the bytes don't begin with a sharpen header"
+  encode([1, 2, 3, 4, 5]).bytes => "the stream has 5 values, which is more than max_values"
+  encode([1, 2, 3]).bytes + [0] => "there are more bytes after the end of the stream"
+  encode([1, 2, 3]).bytes       => "accepted"
 }
 
 test "cuts, worked by hand" {
