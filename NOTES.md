@@ -20,5 +20,5 @@
 - Once the lowest Int's sign has come, its interval reaches upward from it, with the same width as
   any other's, so it only becomes exact with the last plane. Its estimate is the lower middle value.
 - A failed push keeps all that came before the byte that was refused, and every later byte is
-  refused too.
+  refused too, for the same reason. A push of no bytes always succeeds.
 - The bits that pad the last byte are written as zeros, and are ignored when they're read.

@@ -58,7 +58,8 @@ For every array of Ints, and any decoder whose `max_values` allows it (proved.st
 
 For any bytes at all, even damaged ones:
 - More bytes never move either end of an interval outward.
-- Splitting the bytes into pieces doesn't change whether they're accepted, or the decoder that they leave if they are.
+- Splitting the bytes into pieces doesn't change the decoder that they leave, whether they're refused, or which refusal they get.
+- A refused byte changes nothing that the decoder shows, and every later byte gets the same refusal.
 - Each estimate is a middle value of its interval.
 - `error_bound()` is that of the worst estimate.
 - A decoder never holds more than `max_values` values.
@@ -67,4 +68,4 @@ For any bytes at all, even damaged ones:
 
 ## What's only tested
 - That the bytes are in the format described, and so that zeros are dismissed by the region and the stream is short. The encoder is compared with a plain one, and with streams worked by hand.
-- Which failure a bad stream gets, and that a failure keeps what came before it.
+- Which failure a bad stream gets, and its message.

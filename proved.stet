@@ -4,7 +4,7 @@
 
 must not panic
 
-import ./sharpen { Decoder }
+import ./sharpen { Decoder, Refusal }
 
 // Any prefix is accepted. If it has the header, each value is inside the interval that it's given.
 pub fn prefix_holds_every_value(values: [Int], max_values: Size, size: Size) -> Bool {
@@ -70,18 +70,48 @@ pub fn cut_is_the_shortest(values: [Int], max_values: Size, tolerance: u64, size
   meets == (size == cut)
 }
 
-// Any bytes leave a decoder the same whether they come in two pieces or one, and are refused in the
-// same cases.
+// Any bytes leave a decoder the same whether they come in two pieces or one, even if it refuses
+// them, and the first refusal is the same too. The decoder can be in any state, so this covers any
+// number of pieces.
 pub fn pieces_make_no_difference(decoder: Decoder, first: [u8], second: [u8]) -> Bool {
   claim result
 
   proof sharpen.pieces_join(decoder, first, second)
-  in_two = if pushed(decoder, first) is some(next) { pushed(next, second) } else { none }
-  in_two == pushed(decoder, first + second)
+  proof sharpen.stays_stopped(decoder.after(first), second)
+  var in_one = decoder, in_two = decoder
+  of_whole = refusal_of(edit in_one, first + second)
+  of_first = refusal_of(edit in_two, first)
+  of_second = refusal_of(edit in_two, second)
+  in_two == in_one and (of_first else of_second) == of_whole
 }
 
-fn pushed(take decoder: Decoder, bytes: [u8]) -> Decoder? {
+// A refused byte changes nothing that a viewer sees. As pieces make no difference, a push that
+// fails partway therefore shows just what the bytes before that one would.
+pub fn refusal_keeps_what_came(decoder: Decoder, byte: u8, index: Int) -> Bool {
+  claim result
+
   var next = decoder
-  next.push(bytes) catch _ { return none }
-  next
+  if refusal_of(edit next, [byte]) is none { return true }
+  next.size() == decoder.size()
+    and next.estimate_at(index) == decoder.estimate_at(index)
+    and next.error_bound() == decoder.error_bound()
+    and next.is_complete() == decoder.is_complete()
+}
+
+// After a refusal, every later byte gets the same one, and changes nothing.
+pub fn refusal_lasts(decoder: Decoder, first: [u8], later: [u8]) -> Bool {
+  require not later.is_empty()
+  claim result
+
+  proof sharpen.stays_stopped(decoder.after(first), later)
+  var next = decoder
+  refusal = refusal_of(edit next, first) else return true
+  refused = next
+  refusal_of(edit next, later) == refusal and next == refused
+}
+
+// Pushes the bytes, and returns their refusal, or none if they're accepted.
+fn refusal_of(edit decoder: Decoder, bytes: [u8]) -> Refusal? {
+  decoder.push(bytes) catch refusal { return refusal }
+  none
 }

@@ -119,11 +119,13 @@ pub fn Decoder.push(edit self, bytes: [u8]) fails Refusal {
 
   // What happens depends only on the bytes, and not on how they're split among calls.
   claim succeeds == (old self).accepts(bytes)
-  claim if succeeds { self == (old self).after(bytes) }
+  claim self == (old self).after(bytes)
+  claim if fails refusal { @refusal() == refusal }
 
   for at, byte in bytes {
     invariant self == (old self).after(bytes[..at]) and (old self).accepts(bytes[..at])
 
+    proof refusal_is_final(old self, bytes, at)
     @push_byte(byte)
   }
 }
@@ -141,6 +143,7 @@ fn Decoder.push_byte(edit self, byte: u8) fails Refusal {
   claim @is_no_wider_than(old self)
   claim succeeds == (old self).accepts_byte(byte)
   claim self == (old self).after_byte(byte)
+  claim if fails refusal { @refusal() == refusal }
 
   match edit @stage {
     :in_header(start) => {

@@ -75,6 +75,28 @@ test "bytes after the end are refused, and the array is kept" {
   expect decoder.exact_values() == [7, -7]
 }
 
+test "a refusal comes with the piece that has the bad byte, wherever the bytes are split" {
+  stream = encode([7, -7]).bytes
+  (bytes, limit, bad_at, refusal) = each(
+    (concat(["S2", stream[2..]]), 2, header_size - 1, Refusal.not_a_stream),
+    (stream, 1, header_size - 1, Refusal.too_many_values(2)),
+    (stream + [0, 0], 2, stream.size, Refusal.bytes_after_end),
+  )
+
+  for split in 0..bytes.size {
+    var decoder = Decoder.new(limit)
+    if split > bad_at {
+      expect decoder.push(bytes[..split]) fails refusal
+    } else {
+      decoder.push(bytes[..split])
+    }
+
+    expect decoder.push(bytes[split..]) fails refusal
+    expect decoder.push([]) succeeds
+    expect decoder.exact_values() == if refusal is :bytes_after_end { some([7, -7]) } else { none }
+  }
+}
+
 // Returns what a user is told about these bytes.
 fn message_for(bytes: [u8]) -> Text {
   var decoder = Decoder.new(3)

@@ -116,6 +116,36 @@ proof fn after_one_more(decoder: Decoder, bytes: [u8], at: Int) {
   claim decoder.after(bytes[..at + 1]) == decoder.after(bytes[..at]).after_byte(bytes[at])
 }
 
+// The refusal that this decoder has for every byte, or none if it still wants some.
+pub spec fn Decoder.refusal(self) -> Refusal? {
+  if @stage is :refused(refusal) { return refusal }
+  if @is_complete() { :bytes_after_end } else { none }
+}
+
+// A decoder that wants no more bytes isn't changed by any.
+pub proof fn stays_stopped(decoder: Decoder, bytes: [u8]) {
+  claim if decoder.refusal() is not none {
+    decoder.after(bytes) == decoder and decoder.accepts(bytes) == bytes.is_empty()
+  }
+
+  if bytes.size > 0 { stays_stopped(decoder, bytes[..bytes.size - 1]) }
+}
+
+// So a push that stops at a refused byte leaves the decoder that the rest of its bytes would.
+proof fn refusal_is_final(decoder: Decoder, bytes: [u8], at: Int) {
+  require 0 <= at < bytes.size
+
+  spec before = decoder.after(bytes[..at])
+  claim if not before.accepts_byte(bytes[at]) {
+    decoder.after(bytes) == before.after_byte(bytes[at])
+  }
+
+  after_one_more(decoder, bytes, at)
+  pieces_join(decoder, bytes[..at + 1], bytes[at + 1..])
+  stays_stopped(decoder.after(bytes[..at + 1]), bytes[at + 1..])
+  prove bytes[..at + 1] + bytes[at + 1..] == bytes
+}
+
 // Two pieces do the same as one that holds them both.
 pub proof fn pieces_join(decoder: Decoder, first: [u8], second: [u8]) {
   claim decoder.after(first).after(second) == decoder.after(first + second)
