@@ -53,12 +53,14 @@ Ten million 16-bit values take about a second to encode on one core, and 64-bit 
 For every array of Ints, and any decoder whose `max_values` allows it (proved.stet):
 - Every prefix of the stream is accepted. If it has the header, every true value lies inside its interval.
 - An estimate with two middle values to choose from is the one nearer to zero, or the lower one for the lowest Int once its sign has come.
-- The complete stream restores the array exactly.
+- The complete stream restores the array exactly, and no shorter prefix counts as complete.
 - The suggested cut meets the tolerance, and no shorter prefix does.
 
 For any bytes at all, even damaged ones:
 - More bytes never move either end of an interval outward.
 - Splitting the bytes into pieces doesn't change the decoder that they leave, whether they're refused, or which refusal they get.
+- Bytes get `:not_a_stream` just when the first 11 aren't a header, and `:too_many_values`, with the header's number, just when that's over `max_values`. That's for a `max_values` of up to 2^48, the longest that a list can be.
+- After a header that's accepted, a byte is refused only if the stream is already complete, and then always, with `:bytes_after_end`.
 - A refused byte changes nothing that the decoder shows, and every later byte gets the same refusal.
 - Each estimate is a middle value of its interval.
 - `error_bound()` is that of the worst estimate.
@@ -68,4 +70,4 @@ For any bytes at all, even damaged ones:
 
 ## What's only tested
 - That the bytes are in the format described, and so that zeros are dismissed by the region and the stream is short. The encoder is compared with a plain one, and with streams worked by hand.
-- Which failure a bad stream gets, and its message.
+- The wording of each refusal's message.

@@ -51,6 +51,20 @@ pub fn complete_stream_restores_the_array(values: [Int], max_values: Size) -> Bo
   decoder.exact_values() is some(restored) and restored == values
 }
 
+// A decoder never says that it's done, or gives exact values, while bytes are still to come.
+pub fn only_the_whole_stream_is_complete(values: [Int], max_values: Size, size: Size) -> Bool {
+  require values.size <= max_values
+  claim succeeds and result
+
+  encoded = sharpen.encode(values)
+  if size > encoded.bytes.size { return true }
+  proof sharpen.prefix_holds_values(encoded, values, max_values, size)
+  var decoder = Decoder.new(max_values)
+  decoder.push(encoded.bytes[..size])
+  is_whole = size == encoded.bytes.size
+  decoder.is_complete() == is_whole and (decoder.exact_values() is not none) == is_whole
+}
+
 // The suggested cut meets the tolerance, and no shorter prefix does.
 pub fn cut_is_the_shortest(values: [Int], max_values: Size, tolerance: u64, size: Size) -> Bool {
   require values.size <= max_values
@@ -68,6 +82,39 @@ pub fn cut_is_the_shortest(values: [Int], max_values: Size, tolerance: u64, size
       one => i128(one.value) - one.low <= tolerance and i128(one.high) - one.value <= tolerance
     )
   meets == (size == cut)
+}
+
+// The header decides whether any bytes are taken for a stream, and if not, which refusal they get.
+// This reads the header for itself, so that it shares no mistake with header.stet.
+pub fn header_gets_the_right_answer(bytes: [u8], max_values: Size) -> Bool {
+  // No list is longer than this, so a larger limit is one that memory can't meet.
+  require max_values <= 1 << 48
+  claim result
+
+  proof sharpen.header_decides(bytes, max_values)
+  var decoder = Decoder.new(max_values)
+  refusal = refusal_of(edit decoder, bytes)
+  if bytes.size < 11 { return refusal is none and decoder.size() is none }
+  if bytes[0] != 'S' or bytes[1] != '1' or bytes[2] > 64 {
+    return refusal is some(:not_a_stream) and decoder.size() is none
+  }
+
+  count = bytes.load_be64(3)
+  if count > u64(max_values) {
+    return refusal == Refusal.too_many_values(count) and decoder.size() is none
+  }
+
+  decoder.size() == Size(count) and (refusal is none or refusal is some(:bytes_after_end))
+}
+
+// Once a header is accepted, a byte is refused just when the stream was complete without it.
+pub fn only_bytes_after_the_end_are_refused(decoder: Decoder, byte: u8) -> Bool {
+  claim result
+
+  if decoder.size() is none { return true }
+  var next = decoder
+  refusal = refusal_of(edit next, [byte])
+  if decoder.is_complete() { refusal is some(:bytes_after_end) } else { refusal is none }
 }
 
 // Any bytes leave a decoder the same whether they come in two pieces or one, even if it refuses

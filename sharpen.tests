@@ -16,7 +16,7 @@ test "a stream, worked by hand" {
   expect decoded(bytes[..11]).estimate_at(2) == Estimate { value: 0, low: -7, high: 7 }
   expect decoded(bytes[..12]).estimate_at(1) == Estimate { value: 0, low: -1, high: 1 }
   expect decoded(bytes[..12]).estimate_at(2) == Estimate { value: -4, low: -5, high: -4 }
-  expect decoded(bytes[..12]).exact_values() is none
+  expect decoded(bytes[..each(10, 12)]).exact_values() is none
   expect decoded(bytes).exact_values() == [0, 1, -5, 0]
   expect decoded(bytes).estimate_at(each(-1, 4)) is none
 }

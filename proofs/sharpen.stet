@@ -153,6 +153,29 @@ pub proof fn pieces_join(decoder: Decoder, first: [u8], second: [u8]) {
     == decoder.accepts(first + second)
 }
 
+// Whatever the bytes are, the header alone settles whether there are values, and how many.
+pub proof fn header_decides(bytes: [u8], max_values: Size) {
+  spec fresh = Decoder.new(max_values)
+  spec decoder = fresh.after(bytes)
+  claim decoder.max_values == max_values
+  claim if bytes.size < header_size {
+    fresh.accepts(bytes) and decoder.stage is :in_header(start) and start == bytes
+  }
+
+  claim if bytes.size >= header_size {
+    match stage_for(bytes[..header_size], max_values) {
+      :in_planes(start) => decoder.size() == start.size()
+      :refused(refusal) => decoder.stage == :refused(refusal) and not fresh.accepts(bytes)
+      :in_header(_) => false
+    }
+  }
+
+  if bytes.size > 0 {
+    header_decides(bytes[..bytes.size - 1], max_values)
+    after_one_more(fresh, bytes, bytes.size - 1)
+  }
+}
+
 // A decoder accepts any prefix of a stream, and its walk is then where the encoder's was.
 proof fn decoder_keeps_step(encoded: Encoded, values: [Int], max_values: Size, size: Int) {
   require encoded.is_stream_of(values), values.size <= max_values, 0 <= size <= encoded.bytes.size
