@@ -55,6 +55,7 @@ For every array of Ints, and any decoder whose `max_values` allows it (proved.st
 - An estimate with two middle values to choose from is the one nearer to zero, or the lower one for the lowest Int once its sign has come.
 - The complete stream restores the array exactly, and no shorter prefix counts as complete.
 - The suggested cut meets the tolerance, and no shorter prefix does.
+- The stream is short. Say that the array has n values, that k of them aren't zero, and that no magnitude has over d binary digits. Then it's split into at most r = min(n, 1 + k⌈log₂ n⌉) regions, and after the header it takes at most dr + r − 1 + k bits, rounded up to a byte. So an array of zeros is just the header, one 16-bit value among a million zeros takes at most 56 bytes in all, and no array takes over d + 2 bits for each value.
 
 For any bytes at all, even damaged ones:
 - More bytes never move either end of an interval outward.
@@ -69,5 +70,5 @@ For any bytes at all, even damaged ones:
 `encode` and `push` are also proved always to finish, and no call panics, short of running out of memory.
 
 ## What's only tested
-- That the bytes are in the format described, and so that zeros are dismissed by the region and the stream is short. The encoder is compared with a plain one, and with streams worked by hand.
+- That the bytes are in the format described. The encoder is compared with a plain one, and with streams worked by hand.
 - The wording of each refusal's message.

@@ -4,6 +4,7 @@
 
 must not panic
 
+import ./estimate { Digits }
 import ./sharpen { Decoder, Refusal }
 
 // Any prefix is accepted. If it has the header, each value is inside the interval that it's given.
@@ -82,6 +83,34 @@ pub fn cut_is_the_shortest(values: [Int], max_values: Size, tolerance: u64, size
       one => i128(one.value) - one.low <= tolerance and i128(one.high) - one.value <= tolerance
     )
   meets == (size == cut)
+}
+
+// Zeros are dismissed by the region, so a stream grows with the number of other values, and only
+// with the logarithm of the array's size, which is at most `depth`. No magnitude has over `digits`
+// binary digits.
+pub proof fn stream_is_short(values: [Int], digits: Digits, depth: Digits) {
+  require every value in values { -(1 << digits) < value < 1 << digits }
+  require values.size <= 1 << depth
+
+  // The search for each value that isn't zero leaves up to `depth` more regions.
+  spec nonzero = values.count(value => value != 0)
+  spec regions = min(values.size, 1 + nonzero * depth)
+
+  // A region takes a bit in each plane, and one to be split off. A sign takes one too.
+  spec bits = digits * regions + (regions - 1) + nonzero
+  claim if sharpen.encode(values) returns encoded { encoded.bytes.size <= 11 + bits.ceil_div(8) }
+
+  if sharpen.encode(values) returns encoded {
+    sharpen.stream_has_few_answers(encoded, values, digits, depth)
+  }
+}
+
+pub proof fn zeros_are_just_a_header(values: [Int]) {
+  require every value in values { value == 0 }
+
+  claim if sharpen.encode(values) returns encoded { encoded.bytes.size == 11 }
+
+  stream_is_short(values, 0, 64)
 }
 
 // The header decides whether any bytes are taken for a stream, and if not, which refusal they get.

@@ -81,6 +81,7 @@ pub fn Encoded.cut_for(self, tolerance: u64) -> Size {
 
 fn planes_needed(values: [Int]) -> Digits {
   claim every value in values { estimate.fits(value, result) }
+  claim has_no_spare_plane(values, result)
 
   var largest = u64(0)
   for value in values { largest = max(largest, magnitude_of(value)) }

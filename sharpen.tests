@@ -38,6 +38,17 @@ test "an array that's empty or all zeros is just a header" {
   expect decoded(bytes).exact_values() == values
 }
 
+// These meet the proved limit on a stream's size exactly, so it's no looser than it has to be.
+test "one value among zeros takes a bit for each region in each plane" {
+  // The search leaves 17 regions. That's 17 bits in each of 8 planes, 16 splits and a sign.
+  values = List.filled_by(1 << 16, i => if i == 0 { 255 } else { 0 })
+  expect encode(values).bytes.size == header_size + (8 * 17 + 16 + 1).ceil_div(8)
+}
+
+test "values that all begin in the first plane take two bits more than their digits" {
+  expect encode(List.filled(1000, -255)).bytes.size == header_size + 1000 * (8 + 2) / 8
+}
+
 test "the complete stream restores the array" (values: List<Int>) {
   expect decoded(encode(values).bytes).exact_values() == values
 }

@@ -9,7 +9,7 @@
 // binary search for the region's first 1, and that value is then asked for its sign. The halves
 // that the search makes are separate regions from then on.
 
-part proofs/walk
+part proofs/walk, proofs/regions, proofs/length
 
 must not panic
 

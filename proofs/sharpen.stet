@@ -59,6 +59,11 @@ proof fn milestones_keep_up(
   claim are_milestones(milestones, start, longer)
 }
 
+// Whether some value needs the highest of these planes.
+spec fn has_no_spare_plane(values: [Int], planes: Digits) -> Bool {
+  planes == 0 or any value in values { not estimate.fits(value, planes - 1) }
+}
+
 // Whether each prefix leaves a walk that's true of the values, and only the whole completes it.
 pub spec fn Encoded.is_stream_of(self, values: [Int]) -> Bool {
   if @bytes.size < header_size { return false }
@@ -66,6 +71,7 @@ pub spec fn Encoded.is_stream_of(self, values: [Int]) -> Bool {
   start = Walk.new(values.size, planes)
   are_milestones(@milestones, start, @bytes)
     and value_count == values.size
+    and has_no_spare_plane(values, planes)
     and every size in header_size..=@bytes.size {
       sent = walk_at(start, @bytes, size)
       sent.is_true_of(values) and sent.is_complete() == (size == @bytes.size)
@@ -245,5 +251,59 @@ pub proof fn cut_is_shortest(
   if Header.parse(encoded.bytes[..header_size]) is some(head) {
     spec start = Walk.new(values.size, head.planes)
     prove error_at(start, encoded.bytes, size) == walk_at(start, encoded.bytes, size).error_bound()
+  }
+}
+
+// Each byte after the header has eight answers, except that the last may have as few as one.
+proof fn prefix_takes_answers(start: Walk, stream: [u8], size: Int, planes: Digits, depth: Digits) {
+  require header_size <= size <= stream.size, start.can_have_taken(0, planes, depth)
+  require every shorter in header_size..size { not walk_at(start, stream, shorter).is_complete() }
+
+  spec sent = walk_at(start, stream, size)
+  spec padding = if size > header_size and sent.is_complete() { 7 } else { 0 }
+  claim sent.can_have_taken(8 * (size - header_size) - padding, planes, depth)
+
+  if size > header_size {
+    prefix_takes_answers(start, stream, size - 1, planes, depth)
+    spec answers = 8 * (size - 1 - header_size)
+    walk.byte_takes_answers(
+      walk_at(start, stream, size - 1),
+      stream[size - 1],
+      answers,
+      planes,
+      depth,
+    )
+  }
+}
+
+internal proof fn stream_has_few_answers(
+  encoded: Encoded,
+  values: [Int],
+  digits: Digits,
+  depth: Digits,
+) {
+  require encoded.is_stream_of(values), values.size <= 1 << 48, values.size <= 1 << depth
+  require every value in values { estimate.fits(value, digits) }
+
+  claim 8 * (encoded.bytes.size - header_size) - 7 <= walk.answer_limit(values, digits, depth)
+
+  spec stream = encoded.bytes
+  if Header.parse(stream[..header_size]) is some(head) {
+    spec start = Walk.new(values.size, head.planes)
+    prove head.planes <= digits
+    prove walk.answer_limit(values, head.planes, depth) <= walk.answer_limit(values, digits, depth)
+    if stream.size > header_size {
+      prove not walk_at(start, stream, header_size).is_complete()
+      walk.new_walk_took_none(values.size, head.planes, depth)
+      prefix_takes_answers(start, stream, stream.size, head.planes, depth)
+      spec answers = 8 * (stream.size - header_size) - 7
+      walk.whole_walk_is_short(
+        walk_at(start, stream, stream.size),
+        values,
+        answers,
+        head.planes,
+        depth,
+      )
+    }
   }
 }

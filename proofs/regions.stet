@@ -1,0 +1,66 @@
+// Shows that a walk's regions tile the array, whatever its answers are. A walk doesn't store where
+// its regions start, so the proofs carry that beside it, as a Bool for each value.
+
+part of walk
+
+spec fn Walk.region_end(self, start: Int) -> Int {
+  require 0 <= start < @size()
+
+  min(start + (1 << @levels[start]), @size())
+}
+
+// Whether the next region after the one at `start` begins at `end`, unless the array stops there.
+spec fn is_next_start(starts: [Bool], start: Int, end: Int) -> Bool {
+  opaque
+
+  0 <= start < end <= starts.size
+    and (end == starts.size or starts[end])
+    and every index in start + 1..end { not starts[index] }
+}
+
+// Whether the walk's regions start at just these places.
+spec fn Walk.has_regions(self, starts: [Bool]) -> Bool {
+  starts.size == @size()
+    and @size() > 0
+    and starts[0]
+    and starts[@cursor]
+    and (every index in 0..@size() {
+      if starts[index] { is_next_start(starts, index, @region_end(index)) }
+    })
+    // A value that has had a 1 is a region by itself, so every larger region is still zero.
+    and (every index in 0..@size() {
+      if @known[index] != 0 { starts[index] and @region_end(index) == index + 1 }
+    })
+    and if @search_end is some(end) { end == @region_end(@cursor) and @known[@cursor] == 0 }
+}
+
+spec fn Walk.after_answer(self, answer: Bool) -> Walk {
+  require not @is_complete()
+
+  var next = self
+  next.learn(answer)
+  next
+}
+
+// Each question of a search but the last splits a region, whatever its answer is.
+spec fn Walk.starts_after_answer(self, starts: [Bool]) -> [Bool] {
+  require starts.size == @size()
+
+  if @search_end is some(end) and end > @cursor + 1 {
+    starts.with_item_at(@cursor + (1 << level_of_half(end - @cursor)), true)
+  } else {
+    starts
+  }
+}
+
+proof fn first_region(size: Size, planes: Digits) {
+  require 0 < size <= 1 << 48
+
+  claim Walk.new(size, planes).has_regions(range_list(0, size).map(index => index == 0))
+}
+
+proof fn answer_keeps_regions(walk: Walk, starts: [Bool], answer: Bool) {
+  require not walk.is_complete(), walk.has_regions(starts)
+
+  claim walk.after_answer(answer).has_regions(walk.starts_after_answer(starts))
+}
