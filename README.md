@@ -70,5 +70,5 @@ For any bytes at all, even damaged ones:
 `encode` and `push` are also proved always to finish, and no call panics, short of running out of memory.
 
 ## What's only tested
-- That the bytes are in the format described. The encoder is compared with a plain one, and with streams worked by hand.
+- That the bytes are in the format described. The encoder is compared with a plain one, and with streams worked by hand. For arrays of a million values, test/large.stet checks each stream's exact size against a separate count.
 - The wording of each refusal's message.

@@ -1,4 +1,4 @@
-// Times the package on large arrays of several kinds, and checks what comes back.
+// Times the package on large arrays of several kinds, and checks their sizes and what comes back.
 // Its one argument is the number of values, which is a million if it's left out.
 import random
 import sharpen { Decoder }
@@ -15,6 +15,36 @@ fn sample(kind: Kind, size: Size) -> List<Int> {
   })
 }
 
+// The planes that a region's largest magnitude has, and the bits that it takes after the one that
+// says it has its first 1.
+data Cost { planes: Int, bits: Int }
+
+// Counts the bits from the format alone, without taking the walk or sharing any of its code.
+fn cost_of(region: [Int]) -> Cost {
+  if region.is_empty() { return Cost { planes: 0, bits: 0 } }
+  if region is [value] {
+    // A value sends its sign, and each digit after its first.
+    planes = u64(max(i128(value), -i128(value))).bit_width()
+    return Cost { planes, bits: planes }
+  }
+
+  half = 1 << ((region.size - 1).bit_width() - 1)
+  (first, second) = (cost_of(region[..half]), cost_of(region[half..]))
+  planes = max(first.planes, second.planes)
+
+  // If the first half has no 1 when the region is split, the second goes without saying.
+  unsaid = Int(first.planes < planes)
+  Cost { planes, bits: first.bits_from(planes) + second.bits_from(planes) - unsaid }
+}
+
+// A region takes one bit in each plane from when it's made until it has a 1, and then the rest.
+fn Cost.bits_from(self, planes: Int) -> Int { planes - @planes + Int(@planes > 0) + @bits }
+
+fn stream_size(values: [Int]) -> Int {
+  cost = cost_of(values)
+  sharpen.header_size + cost.bits_from(cost.planes).ceil_div(8)
+}
+
 fn measure(kind: Kind, size: Size) {
   values = sample(kind, size)
   started = Clock.monotonic()
@@ -25,7 +55,9 @@ fn measure(kind: Kind, size: Size) {
   tolerance = u64(1000)
   cut = encoded.cut_for(tolerance)
   var decoder = Decoder.new(size)
-  decoder.push(encoded.bytes[..cut])
+  decoder.push(encoded.bytes[..cut - 1])
+  if decoder.error_bound() is some(bound) and bound <= tolerance { panic("a shorter cut would do") }
+  decoder.push(encoded.bytes[cut - 1..cut])
   for i, value in values {
     shown = decoder.estimate_at(i) else panic("the cut has no estimate of value {i}")
     if not (shown.low <= value <= shown.high and shown.error_bound() <= tolerance) {
@@ -36,6 +68,11 @@ fn measure(kind: Kind, size: Size) {
   decoder.push(encoded.bytes[cut..])
   decoded_at = Clock.monotonic()
   if decoder.exact_values() != values { panic("the array wasn't restored") }
+
+  expected = stream_size(values)
+  if encoded.bytes.size != expected {
+    panic("the {kind} stream has {encoded.bytes.size} bytes, and the format gives {expected}")
+  }
 
   Console.print(
     "{kind}: {encoded.bytes.size.with_commas()} bytes, {cut.with_commas()} to be within {tolerance}, "
