@@ -43,21 +43,28 @@ fn Plane.split(edit self, region: Region) {
   }
 }
 
-fn plain_encode(values: [Int]) -> List<u8> {
+fn count_planes(values: [Int]) -> Int {
   var planes = 0
   while values.any(value => magnitude(value) >= i128(1) << planes) { planes += 1 }
+  planes
+}
 
+fn plain_bits(values: [Int]) -> List<Bool> {
   var bits = List<Bool>(), regions: List<Region> = [Region { start: 0, end: values.size }]
-  for digit in reverse 0..planes {
+  for digit in reverse 0..count_planes(values) {
     var plane = Plane { values, weight: i128(1) << digit }
     for region in regions { _ = plane.send_region(region) }
     bits.extend(plane.bits)
     regions = plane.regions
   }
 
-  var bytes: List<u8> = ['S', '1', u8(planes)]
+  bits
+}
+
+fn plain_encode(values: [Int]) -> List<u8> {
+  var bytes: List<u8> = ['S', '1', u8(count_planes(values))]
   bytes.extend(u64(values.size).be_bytes())
-  for at, bit in bits {
+  for at, bit in plain_bits(values) {
     if at % 8 == 0 { bytes.push(0) }
     if bit { bytes[bytes.size - 1] |= u8(128) >> (at % 8) }
   }
@@ -75,4 +82,16 @@ test "and does on long arrays, from sparse to dense" (seed: u64) {
   values =
     List.filled_by(rng.below(600), _ => if rng.below(gap) == 0 { rng.below(999) - 499 } else { 0 })
   expect sharpen.encode(values).bytes == plain_encode(values)
+}
+
+test "the bits that pad the last byte are ignored, whatever they are" (values: List<i16>) {
+  array = values.map(value => Int(value))
+  stream = plain_encode(array)
+  padding_size = (-plain_bits(array).size).floor_mod(8)
+  for padding in 0..1 << padding_size {
+    var decoder = sharpen.Decoder.new(array.size)
+    decoder.push(stream[..stream.size - 1])
+    decoder.push([stream[stream.size - 1] | u8(padding)])
+    expect decoder.exact_values() == array
+  }
 }
