@@ -29,6 +29,8 @@ fn cost_of(region: [Int]) -> Cost {
   }
 
   half = 1 << ((region.size - 1).bit_width() - 1)
+
+  // allow(may-not-terminate): each call halves the region.
   (first, second) = (cost_of(region[..half]), cost_of(region[half..]))
   planes = max(first.planes, second.planes)
 
