@@ -64,7 +64,7 @@ For any bytes at all, even damaged ones:
 - After a header that's accepted, a byte is refused only if the stream is already complete, and then always, with `:bytes_after_end`.
 - A refused byte changes nothing that the decoder shows, and every later byte gets the same refusal.
 - Each estimate is a middle value of its interval.
-- `error_bound()` is that of the worst estimate.
+- `error_bound()` is that of the worst estimate, and takes a fixed number of steps.
 - A decoder never holds more than `max_values` values.
 
 `encode` and `push` are also proved always to finish, and no call panics, short of running out of memory.
