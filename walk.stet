@@ -78,6 +78,7 @@ pub fn Walk.estimate_at(self, index: Size) -> Estimate {
 // Returns the largest error bound of any estimate.
 pub fn Walk.error_bound(self) -> u64 {
   claim every index in 0..@size() { @estimate_at(index).error_bound() <= result } by {
+    // No estimate is worse than the one that the body picks.
     estimate.compare_errors(@leading(index), @leading(max(@cursor, @zeros_end - 1)))
   }
 

@@ -66,6 +66,7 @@ spec fn Walk.most_answers(self, starts: [Bool], planes: Digits) -> Int {
   @regions_passed(starts, planes) + splits + @searches()
 }
 
+// Whether this many answers could have led here, if the regions start at these places.
 spec fn Walk.accounts_for(
   self,
   answers: Int,
@@ -102,6 +103,7 @@ proof fn answer_counts(walk: Walk, starts: [Bool], answer: Bool, planes: Digits)
     walk.cursor + 1
   }
 
+  // A split adds a region, a move passes one, and an answer that does neither begins a search.
   prove count_starts(next_starts) == count_starts(starts) + Int(is_split)
   prove next_starts[..walk.cursor] == starts[..walk.cursor]
   prove walk.regions_passed(next_starts, planes) >= walk.regions_passed(starts, planes)
@@ -128,6 +130,7 @@ proof fn answer_is_accounted(
   answer_counts(walk, starts, answer, planes)
 }
 
+// Eight digits pass eight regions of one value each, and find nothing new.
 proof fn eight_digits_are_accounted(
   walk: Walk,
   byte: u8,
@@ -168,10 +171,7 @@ pub proof fn new_walk_took_none(size: Size, planes: Digits, depth: Digits) {
   claim Walk.new(size, planes).can_have_taken(0, planes, depth)
 
   spec starts = range_list(0, size).map(index => index == 0)
-  first_region(size, planes)
   prove count_starts(starts[1..]) == 0
-  prove count_starts(starts) == 1
-  prove count_found(Walk.new(size, planes).known) == 0
   prove Walk.new(size, planes).accounts_for(0, starts, planes, depth)
 }
 
@@ -257,12 +257,6 @@ pub proof fn whole_walk_is_short(
   require walk.is_complete(), walk.is_true_of(values), walk.can_have_taken(answers, planes, depth)
 
   claim answers <= answer_limit(values, planes, depth)
-
-  prove every index in 0..values.size {
-    if walk.known[index] != 0 { values[index] != 0 }
-  } by {
-    estimate.true_digits_hold_value(walk.leading(index), values[index])
-  }
 
   finds_only_nonzero(walk.known, values)
 }

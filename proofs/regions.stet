@@ -53,12 +53,6 @@ spec fn Walk.starts_after_answer(self, starts: [Bool]) -> [Bool] {
   }
 }
 
-proof fn first_region(size: Size, planes: Digits) {
-  require 0 < size <= 1 << 48
-
-  claim Walk.new(size, planes).has_regions(range_list(0, size).map(index => index == 0))
-}
-
 proof fn answer_keeps_regions(walk: Walk, starts: [Bool], answer: Bool) {
   require not walk.is_complete(), walk.has_regions(starts)
 

@@ -145,11 +145,6 @@ proof fn refusal_is_final(decoder: Decoder, bytes: [u8], at: Int) {
   claim if not before.accepts_byte(bytes[at]) {
     decoder.after(bytes) == before.after_byte(bytes[at])
   }
-
-  after_one_more(decoder, bytes, at)
-  pieces_join(decoder, bytes[..at + 1], bytes[at + 1..])
-  stays_stopped(decoder.after(bytes[..at + 1]), bytes[at + 1..])
-  prove bytes[..at + 1] + bytes[at + 1..] == bytes
 }
 
 // Two pieces do the same as one that holds them both.
@@ -290,10 +285,10 @@ internal proof fn stream_has_few_answers(
   spec stream = encoded.bytes
   if Header.parse(stream[..header_size]) is some(head) {
     spec start = Walk.new(values.size, head.planes)
+
+    // The stream has no spare plane, so it has no more than the values have digits.
     prove head.planes <= digits
-    prove walk.answer_limit(values, head.planes, depth) <= walk.answer_limit(values, digits, depth)
     if stream.size > header_size {
-      prove not walk_at(start, stream, header_size).is_complete()
       walk.new_walk_took_none(values.size, head.planes, depth)
       prefix_takes_answers(start, stream, stream.size, head.planes, depth)
       spec answers = 8 * (stream.size - header_size) - 7
