@@ -14,7 +14,7 @@
 4. The suggested cut meets my tolerance, and no shorter prefix does.
 5. What I see depends only on which bytes have come, and not on how the link split them up.
 6. Bytes that aren't a stream can't crash the viewer, or make it hold more values than I allowed.
-7. A region that's still zero costs one bit in each plane, however large it is, so a mostly zero
+7. One bit dismisses a region that's still zero in a plane, however large it is, so a mostly zero
    array has a short stream.
 
 ## Other rules that a user would notice

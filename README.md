@@ -55,11 +55,11 @@ For every array of Ints, and any decoder whose `max_values` allows it (proved.st
 - An estimate with two middle values to choose from is the one nearer to zero, or the lower one for the lowest Int once its sign has come.
 - The complete stream restores the array exactly, and no shorter prefix counts as complete.
 - The suggested cut meets the tolerance, and no shorter prefix does.
-- The stream is short. Say that the array has n values, that k of them aren't zero, and that no magnitude has over d binary digits. Then it's split into at most r = min(n, 1 + k⌈log₂ n⌉) regions, and after the header it takes at most dr + r − 1 + k bits, rounded up to a byte. So an array of zeros is just the header, one 16-bit value among a million zeros takes at most 56 bytes in all, and no array takes over d + 2 bits for each value.
+- The stream is short. Say that the array has n values, that k of them aren't zero, and that no magnitude has over d binary digits. With r = min(n, 1 + k⌈log₂ n⌉), which allows for the regions, what follows the header is at most dr + r − 1 + k bits, rounded up to a byte. That's never over d + 2 bits for each value. An array of zeros is just the header, and one 16-bit value among a million zeros takes at most 56 bytes in all.
 
 For any bytes at all, even damaged ones:
 - More bytes never move either end of an interval outward.
-- Splitting the bytes into pieces doesn't change the decoder that they leave, whether they're refused, or which refusal they get.
+- Splitting the bytes into pieces doesn't change the decoder that they leave, whether they're refused, or the first refusal that they get.
 - Bytes get `:not_a_stream` just when the first 11 aren't a header, and `:too_many_values`, with the header's number, just when that's over `max_values`. That's for a `max_values` of up to 2^48, the longest that a list can be.
 - After a header that's accepted, a byte is refused only if the stream is already complete, and then always, with `:bytes_after_end`.
 - A refused byte changes nothing that the decoder shows, and every later byte gets the same refusal.
@@ -67,7 +67,13 @@ For any bytes at all, even damaged ones:
 - `error_bound()` is that of the worst estimate, and takes a fixed number of steps.
 - A decoder never holds more than `max_values` values.
 
-`encode` and `push` are also proved always to finish, and no call panics, short of running out of memory.
+`encode` and `push` are also proved always to finish, and no call panics, so no rule rests on a check at run time.
+
+## Where the proofs stop
+- They don't cover running out of memory. If `max_values` is more than the machine can hold, 11 hostile bytes can exhaust it.
+- A damaged stream may well be accepted, and its intervals then needn't hold the true values.
+- The limit on size is for the whole stream. How fast the error bound falls along the way follows from the format, which is only tested.
+- The times above, and the 10 bytes of memory for each value, were measured by hand. Nothing checks them.
 
 ## What's only tested
 - That the bytes are in the format described. The encoder is compared with a plain one, and with streams worked by hand. For arrays of a million values, test/large.stet checks each stream's exact size against a separate count.
