@@ -64,7 +64,7 @@ For any bytes at all, even damaged ones:
 - After a header that's accepted, a byte is refused only if the stream is already complete, and then always, with `:bytes_after_end`.
 - A refused byte changes nothing that the decoder shows, and every later byte gets the same refusal.
 - Each estimate is a middle value of its interval.
-- `error_bound()` is that of the worst estimate, and takes a fixed number of steps.
+- `error_bound()` is that of the worst estimate.
 - A decoder never holds more than `max_values` values.
 
 `encode` and `push` are also proved always to finish, and no call panics, so no rule rests on a check at run time.
@@ -73,7 +73,7 @@ For any bytes at all, even damaged ones:
 - They don't cover running out of memory. If `max_values` is more than the machine can hold, 11 hostile bytes can exhaust it.
 - A damaged stream may well be accepted, and its intervals then needn't hold the true values.
 - The limit on size is for the whole stream. How fast the error bound falls along the way follows from the format, which is only tested.
-- The times above, and the 10 bytes of memory for each value, were measured by hand. Nothing checks them.
+- Nothing checks speed or memory, or that `error_bound()` takes constant time. The times above, and the 10 bytes for each value, were measured by hand.
 
 ## What's only tested
 - That the bytes are in the format described. The encoder is compared with a plain one, and with streams worked by hand. For arrays of a million values, test/large.stet checks each stream's exact size against a separate count.

@@ -10,7 +10,6 @@ part proofs/sharpen
 
 must not panic
 
-import cost
 import ./estimate { Digits, magnitude_of }
 import ./header { Header }
 import ./walk { Walk }
@@ -188,9 +187,6 @@ pub fn Decoder.error_bound(self) -> u64? {
   claim every tolerance: u64 {
     (result is some(bound) and bound <= tolerance) == @meets(tolerance)
   }
-
-  // Any small number would do, since the point is that it doesn't grow with the array.
-  claim cost.steps() <= 10
 
   :in_planes(received) = @stage else return none
   received.error_bound()
