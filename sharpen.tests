@@ -79,6 +79,13 @@ test "a stream of more than max_values is refused, with its number of values" {
   expect decoder.size() is none
 }
 
+test "a header of more values than a list can hold is refused, even with no limit" {
+  value_count = u64(each(Size.max_items() + 1, Size.largest()))
+  var decoder = Decoder.new(Size.largest())
+  expect decoder.push(Header { planes: 8, value_count }.bytes()) fails :too_many_values(value_count)
+  expect decoder.size() is none
+}
+
 test "bytes after the end are refused, and the array is kept" {
   var decoder = Decoder.new(2)
   expect decoder.push(encode([7, -7]).bytes + [0]) fails :bytes_after_end
