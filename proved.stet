@@ -116,8 +116,6 @@ pub proof fn zeros_are_just_a_header(values: [Int]) {
 // The header decides whether any bytes are taken for a stream, and if not, which refusal they get.
 // This reads the header for itself, so that it shares no mistake with header.stet.
 pub fn header_gets_the_right_answer(bytes: [u8], max_values: Size) -> Bool {
-  // No list is longer than this, so a larger limit is one that memory can't meet.
-  require max_values <= 1 << 48
   claim result
 
   proof sharpen.header_decides(bytes, max_values)
@@ -128,8 +126,9 @@ pub fn header_gets_the_right_answer(bytes: [u8], max_values: Size) -> Bool {
     return refusal is some(:not_a_stream) and decoder.size() is none
   }
 
+  // No list has over 2^48 items, so no limit allows more.
   count = bytes.load_be64(3)
-  if count > u64(max_values) {
+  if count > u64(max_values) or count > 1 << 48 {
     return refusal == Refusal.too_many_values(count) and decoder.size() is none
   }
 

@@ -15,6 +15,10 @@ must not panic
 
 import ./estimate { Digits, Estimate, Leading, Plane, ends_in_zeros, has_one, with_digit }
 
+// A number of values that a list can hold. Asking for a longer list stops the program as out of
+// memory, which no claim would notice, so it takes a type to rule that out.
+pub type ValueCount = Int where 0 <= it <= Size.max_items()
+
 // The base 2 logarithm of a region's size.
 type Level = u8 where it <= 56
 
@@ -43,7 +47,7 @@ pub type Walk {
   claim @zeros_end == 0 or @known[@zeros_end - 1] == 0
 
 // Starts with `size` values, of which it's only known that no magnitude has over `planes` digits.
-pub fn Walk.new(size: Size, planes: Digits) -> Walk {
+pub fn Walk.new(size: ValueCount, planes: Digits) -> Walk {
   claim result.size() == size
   claim every values: List<Int> {
     if values.size == size and values.all(value => estimate.fits(value, planes)) {
