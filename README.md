@@ -60,7 +60,7 @@ For every array of Ints, and any decoder whose `max_values` allows it (proved.st
 For any bytes at all, even damaged ones:
 - More bytes never move either end of an interval outward.
 - Splitting the bytes into pieces doesn't change the decoder that they leave, whether they're refused, or the first refusal that they get.
-- Bytes get `:not_a_stream` just when the first 11 aren't a header, and `:too_many_values`, with the header's number, just when that's over `max_values`. That's for a `max_values` of up to 2^48, the longest that a list can be.
+- Bytes get `:not_a_stream` just when the first 11 aren't a header, and `:too_many_values`, with the header's number, just when that's over `max_values` or over 2^48, the longest that a list can be.
 - After a header that's accepted, a byte is refused only if the stream is already complete, and then always, with `:bytes_after_end`.
 - A refused byte changes nothing that the decoder shows, and every later byte gets the same refusal.
 - Each estimate is a middle value of its interval.

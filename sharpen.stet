@@ -12,7 +12,7 @@ must not panic
 
 import ./estimate { Digits, magnitude_of }
 import ./header { Header }
-import ./walk { Walk }
+import ./walk { ValueCount, Walk }
 
 pub type Estimate = estimate.Estimate
 
@@ -94,6 +94,8 @@ Refusal is Shown {
   fn text(self) -> Text {
     match self {
       :not_a_stream => "the bytes don't begin with a sharpen header"
+      :too_many_values(count) if ValueCount.of(count) is none =>
+        "the stream has {count} values, which is more than any list can hold"
       :too_many_values(count) => "the stream has {count} values, which is more than max_values"
       :bytes_after_end => "there are more bytes after the end of the stream"
     }
@@ -165,8 +167,11 @@ fn Decoder.push_byte(edit self, byte: u8) fails Refusal {
 
 fn stage_after_header(bytes: [u8], max_values: Size) -> Stage {
   Header { planes, value_count } = Header.parse(bytes) else return :refused(:not_a_stream)
-  if value_count > u64(max_values) { return :refused(:too_many_values(value_count)) }
-  :in_planes(Walk.new(Size(value_count), planes))
+  if ValueCount.of(value_count) is some(size) and size <= max_values {
+    :in_planes(Walk.new(size, planes))
+  } else {
+    :refused(:too_many_values(value_count))
+  }
 }
 
 // Returns the number of values in the array, or none if the header hasn't arrived.

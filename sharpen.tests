@@ -129,6 +129,14 @@ test message_for {
   encode([1, 2, 3]).bytes       => "accepted"
 }
 
+test "a message doesn't blame max_values where no limit would do" {
+  (most, over) = (u64(Size.max_items()), u64(Size.max_items() + 1))
+  expect message_for(Header { planes: 8, value_count: most }.bytes())
+    == "the stream has 281474976710656 values, which is more than max_values"
+  expect message_for(Header { planes: 8, value_count: over }.bytes())
+    == "the stream has 281474976710657 values, which is more than any list can hold"
+}
+
 test "cuts, worked by hand" {
   // The error bound is 7 after the header, 1 after the next byte, and 0 after the last.
   encoded = encode([0, 1, -5, 0])

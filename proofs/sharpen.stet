@@ -96,7 +96,7 @@ spec fn stage_for(bytes: [u8], max_values: Size) -> Stage {
 
   Header { planes, value_count } = Header.parse(bytes) else return :refused(:not_a_stream)
 
-  // No list holds over 2^48 items, so a push that would make a longer one doesn't return.
+  // No list holds over 2^48 items.
   if value_count > min(max_values, 1 << 48) { return :refused(:too_many_values(value_count)) }
   :in_planes(Walk.new(value_count, planes))
 }
