@@ -77,5 +77,6 @@ For any bytes at all, even damaged ones:
 
 ## What's only tested
 - That the bytes are in the format described. The encoder is compared with a plain one, and with streams worked by hand. For arrays of a million values, test/large.stet checks each stream's exact size against a separate count.
+- That each interval shows every digit that has come. At every prefix, the intervals are compared with those that the plain encoder's bits allow.
 - That the bits which pad the last byte are zeros, and are ignored when they're read.
 - The wording of each refusal's message.

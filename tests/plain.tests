@@ -1,11 +1,19 @@
 // A slow, recursive encoder that shares no code with the package. The real encoder and decoder take
-// the same walk, so a round trip alone wouldn't notice if that walk strayed from the format.
+// the same walk, so a round trip alone wouldn't notice if that walk strayed from the format. It
+// also notes when each digit is sent, which settles the intervals that a prefix has to give.
 import random
 import sharpen
 
 data Region { start: Int, end: Int }
 
-type Plane { values: List<Int>, weight: i128, bits: List<Bool> = [], regions: List<Region> = [] }
+type Plane {
+  values: List<Int>,
+  weight: i128,
+  bits: List<Bool> = [],
+  regions: List<Region> = [],
+  // How many of this plane's bits it takes to know each value's digit.
+  known_after: List<Int> = [],
+}
 
 fn magnitude(value: Int) -> i128 {
   if value < 0 { -i128(value) } else { i128(value) }
@@ -18,10 +26,16 @@ fn Plane.send_digit(edit self, region: Region) -> Bool {
   has_one
 }
 
+// Notes that the bits so far give all of this region's digits.
+fn Plane.finish_region(edit self, region: Region) {
+  @regions.push(region)
+  @known_after.grow_to(region.end, @bits.size)
+}
+
 fn Plane.send_region(edit self, region: Region) -> Bool {
   has_one = @send_digit(region)
   is_still_zero = magnitude(@values[region.start]) < 2 * @weight
-  if has_one and is_still_zero { @split(region) } else { @regions.push(region) }
+  if has_one and is_still_zero { @split(region) } else { @finish_region(region) }
   has_one
 }
 
@@ -29,7 +43,7 @@ fn Plane.send_region(edit self, region: Region) -> Bool {
 fn Plane.split(edit self, region: Region) {
   if region.end - region.start == 1 {
     @bits.push(@values[region.start] < 0)
-    @regions.push(region)
+    @finish_region(region)
     return
   }
 
@@ -49,17 +63,19 @@ fn count_planes(values: [Int]) -> Int {
   planes
 }
 
-fn plain_bits(values: [Int]) -> List<Bool> {
-  var bits = List<Bool>(), regions: List<Region> = [Region { start: 0, end: values.size }]
+fn plain_planes(values: [Int]) -> List<Plane> {
+  var planes = List<Plane>(), regions: List<Region> = [Region { start: 0, end: values.size }]
   for digit in reverse 0..count_planes(values) {
     var plane = Plane { values, weight: i128(1) << digit }
     for region in regions { _ = plane.send_region(region) }
-    bits.extend(plane.bits)
     regions = plane.regions
+    planes.push(plane)
   }
 
-  bits
+  planes
 }
+
+fn plain_bits(values: [Int]) -> List<Bool> { plain_planes(values).flat_map(plane => plane.bits) }
 
 fn plain_encode(values: [Int]) -> List<u8> {
   var bytes: List<u8> = ['S', '1', u8(count_planes(values))]
@@ -76,11 +92,15 @@ test "the encoder matches the plain one" (values: List<Int>) {
   expect sharpen.encode(values).bytes == plain_encode(values)
 }
 
-test "and does on long arrays, from sparse to dense" (seed: u64) {
+// Its density is anywhere from one value in 128 to all of them.
+fn long_array(seed: u64) -> List<Int> {
   var rng = random.new(seed)
   gap = 1 << rng.below(8)
-  values =
-    List.filled_by(rng.below(600), _ => if rng.below(gap) == 0 { rng.below(999) - 499 } else { 0 })
+  List.filled_by(rng.below(600), _ => if rng.below(gap) == 0 { rng.below(999) - 499 } else { 0 })
+}
+
+test "and does on long arrays, from sparse to dense" (seed: u64) {
+  values = long_array(seed)
   expect sharpen.encode(values).bytes == plain_encode(values)
 }
 
@@ -94,4 +114,49 @@ test "the bits that pad the last byte are ignored, whatever they are" (values: L
     decoder.push([stream[stream.size - 1] | u8(padding)])
     expect decoder.exact_values() == array
   }
+}
+
+// Returns how many of a value's digits are still to come after this many bits.
+fn count_missing(planes: [Plane], index: Int, bit_count: Int) -> Int {
+  var left = bit_count
+  for at, plane in planes {
+    if left < plane.known_after[index] { return planes.size - at }
+    left -= plane.bits.size
+  }
+
+  0
+}
+
+// Returns the lowest and the highest that a value could be, without its last digits.
+fn plain_interval(value: Int, missing: Int) -> (i128, i128) {
+  if missing == 64 { return (Int.min_value(), Int.max_value()) }
+  step = i128(1) << missing
+  nearest = magnitude(value) / step * step
+  furthest = nearest + step - 1
+  if nearest == 0 { return (-furthest, furthest) }
+  if value == Int.min_value() { return (value, value + step - 1) }
+  if value < 0 { (-furthest, -nearest) } else { (nearest, furthest) }
+}
+
+fn check_intervals(values: [Int]) {
+  planes = plain_planes(values)
+  var decoder = sharpen.Decoder.new(values.size)
+  for at, byte in plain_encode(values) {
+    decoder.push([byte])
+    bit_count = 8 * (at + 1 - sharpen.header_size)
+    if bit_count < 0 { continue }
+    for index, value in values {
+      shown = decoder.estimate_at(index) else panic("the header has arrived")
+      missing = count_missing(planes, index, bit_count)
+      expect (i128(shown.low), i128(shown.high)) == plain_interval(value, missing)
+    }
+  }
+}
+
+test "each interval shows every digit that has come" (values: List<Int>) { check_intervals(values) }
+
+test "and does in long arrays" (seed: u64) { check_intervals(long_array(seed)) }
+
+test "and does beside the ends of the range" {
+  check_intervals([0, 5, each(Int.min_value(), Int.min_value() + 1, Int.max_value()), -5, 0])
 }
