@@ -16,6 +16,7 @@
 6. Bytes that aren't a stream can't crash the viewer, or make it hold more values than I allowed.
 7. One bit dismisses a region that's still zero in a plane, however large it is, so a mostly zero
    array has a short stream.
+8. A rough version comes early: the cut for a tolerance of 2^j − 1 doesn't wait for the last j planes.
 
 ## Other rules that a user would notice
 - When an interval has two middle values, the estimate is the one nearer to zero.

@@ -56,6 +56,7 @@ For every array of Ints, and any decoder whose `max_values` allows it (proved.st
 - The complete stream restores the array exactly, and no shorter prefix counts as complete.
 - The suggested cut meets the tolerance, and no shorter prefix does.
 - The stream is short. Say that the array has n values, that k of them aren't zero, and that no magnitude has over d binary digits. With r = min(n, 1 + k⌈log₂ n⌉), which allows for the regions, what follows the header is at most dr + r − 1 + k bits, rounded up to a byte. That's never over d + 2 bits for each value. An array of zeros is just the header, and one 16-bit value among a million zeros takes at most 56 bytes in all.
+- The rough version comes early. The cut for a tolerance of 2^j − 1 or more has that same limit, with the last j digits of every magnitude left off. So a million 16-bit values are right to within 4095 after at most 6 bits each.
 
 For any bytes at all, even damaged ones:
 - More bytes never move either end of an interval outward.
@@ -72,7 +73,7 @@ For any bytes at all, even damaged ones:
 ## Where the proofs stop
 - They don't cover running out of memory. If `max_values` is more than the machine can hold, 11 hostile bytes can exhaust it.
 - A damaged stream may well be accepted, and its intervals then needn't hold the true values.
-- The limit on size is for the whole stream. How fast the error bound falls along the way follows from the format, which is only tested.
+- The limits on size go by whole planes. Which values sharpen first within a plane follows from the format, which is only tested.
 - Nothing checks speed or memory, or that `error_bound()` takes constant time. The times above, and the 10 bytes for each value, were measured by hand.
 
 ## What's only tested

@@ -101,7 +101,33 @@ pub proof fn stream_is_short(values: [Int], digits: Digits, depth: Digits) {
   claim if sharpen.encode(values) returns encoded { encoded.bytes.size <= 11 + bits.ceil_div(8) }
 
   if sharpen.encode(values) returns encoded {
-    sharpen.stream_has_few_answers(encoded, values, digits, depth)
+    sharpen.exact_cut_is_whole(encoded, values)
+    sharpen.cut_has_few_answers(encoded, values, digits, depth, 0, 0)
+  }
+}
+
+// The rough version comes early. To be right to within all but the last `ignored` digits takes no
+// more than the limit above would allow if the values didn't have those digits.
+pub proof fn cut_is_early(
+  values: [Int],
+  digits: Digits,
+  depth: Digits,
+  ignored: Digits,
+  tolerance: u64,
+) {
+  require every value in values { -(1 << digits) < value < 1 << digits }
+  require values.size <= 1 << depth
+  require ignored <= digits, tolerance >= (1 << ignored) - 1
+
+  spec large = values.count(value => not (-(1 << ignored) < value < 1 << ignored))
+  spec regions = min(values.size, 1 + large * depth)
+  spec bits = (digits - ignored) * regions + (regions - 1) + large
+  claim if sharpen.encode(values) returns encoded {
+    encoded.cut_for(tolerance) <= 11 + bits.ceil_div(8)
+  }
+
+  if sharpen.encode(values) returns encoded {
+    sharpen.cut_has_few_answers(encoded, values, digits, depth, ignored, tolerance)
   }
 }
 

@@ -49,6 +49,13 @@ test "values that all begin in the first plane take two bits more than their dig
   expect encode(List.filled(1000, -255)).bytes.size == header_size + 1000 * (8 + 2) / 8
 }
 
+// And these meet the proved limit on a cut.
+test "a tolerance of 15 saves all of the last four planes" {
+  sparse = List.filled_by(1 << 16, i => if i == 0 { 255 } else { 0 })
+  expect encode(sparse).cut_for(15) == header_size + (4 * 17 + 16 + 1).ceil_div(8)
+  expect encode(List.filled(1000, -255)).cut_for(15) == header_size + 1000 * (4 + 2) / 8
+}
+
 test "the complete stream restores the array" (values: List<Int>) {
   expect decoded(encode(values).bytes).exact_values() == values
 }

@@ -231,32 +231,92 @@ pub proof fn byte_takes_answers(walk: Walk, byte: u8, answers: Int, planes: Digi
   }
 }
 
-// The most answers that a whole walk through these values takes.
-pub spec fn answer_limit(values: [Int], planes: Digits, depth: Digits) -> Int {
-  nonzero = values.count(value => value != 0)
-  regions = min(values.size, 1 + nonzero * depth)
-  planes * regions + (regions - 1) + nonzero
+// The values that have a 1 before their last `ignored` digits.
+spec fn count_large(values: [Int], ignored: Digits) -> Int {
+  values.count(value => not (-(1 << ignored) < value < 1 << ignored))
 }
 
-proof fn finds_only_nonzero(known: [u64], values: [Int]) {
+// The most answers that a walk through these values takes before its last `ignored` planes.
+pub spec fn answer_limit(values: [Int], planes: Digits, depth: Digits, ignored: Digits) -> Int {
+  large = count_large(values, ignored)
+  regions = min(values.size, 1 + large * depth)
+  (planes - ignored) * regions + (regions - 1) + large
+}
+
+proof fn finds_only_large(known: [u64], values: [Int], ignored: Digits) {
   require known.size == values.size
   require every index in 0..known.size {
-    if known[index] != 0 { values[index] != 0 }
+    if known[index] != 0 { not (-(1 << ignored) < values[index] < 1 << ignored) }
   }
 
-  claim count_found(known) <= values.count(value => value != 0)
+  claim count_found(known) <= count_large(values, ignored)
 }
 
-pub proof fn whole_walk_is_short(
+proof fn searches_only_for_large(walk: Walk, values: [Int], starts: [Bool], ignored: Digits) {
+  require walk.planes_left > ignored, walk.is_true_of(values), walk.has_regions(starts)
+
+  claim walk.searches() <= count_large(values, ignored)
+
+  prove every index in 0..walk.size() {
+    if walk.known[index] != 0 { not (-(1 << ignored) < values[index] < 1 << ignored) }
+  } by {
+    estimate.found_is_large(walk.leading(index), values[index], ignored)
+  }
+
+  finds_only_large(walk.known, values, ignored)
+  prove every index in walk.cursor..(walk.search_end else walk.cursor) {
+    if has_one(values[index], walk.planes_left - 1) {
+      walk.searches() <= count_large(values, ignored)
+    }
+  } by {
+    if has_one(values[index], walk.planes_left - 1) {
+      estimate.one_is_large(values[index], walk.planes_left - 1, ignored)
+      prove is_next_start(starts, walk.cursor, walk.region_end(walk.cursor))
+      prove walk.known[index] == 0
+      finds_only_large(walk.known.with_item_at(index, 1), values, ignored)
+    }
+  }
+}
+
+proof fn few_answers_before_ignored(
+  walk: Walk,
+  values: [Int],
+  answers: Int,
+  starts: [Bool],
+  planes: Digits,
+  depth: Digits,
+  ignored: Digits,
+) {
+  require walk.planes_left > ignored, walk.is_true_of(values)
+  require walk.accounts_for(answers, starts, planes, depth)
+
+  claim answers < answer_limit(values, planes, depth, ignored)
+
+  searches_only_for_large(walk, values, starts, ignored)
+  spec regions = min(values.size, 1 + count_large(values, ignored) * depth)
+  prove count_starts(starts) <= regions
+  prove count_starts(starts[..walk.cursor]) < count_starts(starts)
+  prove walk.regions_passed(starts, planes) < (planes - ignored) * count_starts(starts)
+}
+
+pub proof fn walk_is_short(
   walk: Walk,
   values: [Int],
   answers: Int,
   planes: Digits,
   depth: Digits,
+  ignored: Digits,
 ) {
-  require walk.is_complete(), walk.is_true_of(values), walk.can_have_taken(answers, planes, depth)
+  require walk.planes_left > ignored, walk.is_true_of(values)
+  require walk.can_have_taken(answers, planes, depth)
 
-  claim answers <= answer_limit(values, planes, depth)
+  claim ignored < planes and answers < answer_limit(values, planes, depth, ignored)
 
-  finds_only_nonzero(walk.known, values)
+  prove every starts: List<Bool> {
+    if walk.accounts_for(answers, starts, planes, depth) {
+      answers < answer_limit(values, planes, depth, ignored)
+    }
+  } by {
+    few_answers_before_ignored(walk, values, answers, starts, planes, depth, ignored)
+  }
 }

@@ -271,16 +271,31 @@ proof fn prefix_takes_answers(start: Walk, stream: [u8], size: Int, planes: Digi
   }
 }
 
-internal proof fn stream_has_few_answers(
+internal proof fn exact_cut_is_whole(encoded: Encoded, values: [Int]) {
+  require encoded.is_stream_of(values), values.size <= 1 << 48
+
+  claim encoded.cut_for(0) == encoded.bytes.size
+
+  if Header.parse(encoded.bytes[..header_size]) is some(head) {
+    spec (start, cut) = (Walk.new(values.size, head.planes), encoded.cut_for(0))
+    prove error_at(start, encoded.bytes, cut) == walk_at(start, encoded.bytes, cut).error_bound()
+  }
+}
+
+internal proof fn cut_has_few_answers(
   encoded: Encoded,
   values: [Int],
   digits: Digits,
   depth: Digits,
+  ignored: Digits,
+  tolerance: u64,
 ) {
   require encoded.is_stream_of(values), values.size <= 1 << 48, values.size <= 1 << depth
   require every value in values { estimate.fits(value, digits) }
+  require ignored <= digits, tolerance >= (1 << ignored) - 1
 
-  claim 8 * (encoded.bytes.size - header_size) - 7 <= walk.answer_limit(values, digits, depth)
+  spec cut = encoded.cut_for(tolerance)
+  claim 8 * (cut - header_size) - 7 <= walk.answer_limit(values, digits, depth, ignored)
 
   spec stream = encoded.bytes
   if Header.parse(stream[..header_size]) is some(head) {
@@ -288,17 +303,15 @@ internal proof fn stream_has_few_answers(
 
     // The stream has no spare plane, so it has no more than the values have digits.
     prove head.planes <= digits
-    if stream.size > header_size {
+    if cut > header_size {
+      // One byte short of the cut, the walk is still in a plane that isn't ignored.
+      spec sent = walk_at(start, stream, cut - 1)
+      prove error_at(start, stream, cut - 1) == sent.error_bound()
+      walk.error_fits_planes(sent, ignored)
       walk.new_walk_took_none(values.size, head.planes, depth)
-      prefix_takes_answers(start, stream, stream.size, head.planes, depth)
-      spec answers = 8 * (stream.size - header_size) - 7
-      walk.whole_walk_is_short(
-        walk_at(start, stream, stream.size),
-        values,
-        answers,
-        head.planes,
-        depth,
-      )
+      prefix_takes_answers(start, stream, cut - 1, head.planes, depth)
+      spec answers = 8 * (cut - 1 - header_size)
+      walk.walk_is_short(sent, values, answers, head.planes, depth, ignored)
     }
   }
 }
