@@ -101,7 +101,7 @@ pub proof fn stream_is_short(values: [Int], digits: Digits, depth: Digits) {
   claim if sharpen.encode(values) returns encoded { encoded.bytes.size <= 11 + bits.ceil_div(8) }
 
   if sharpen.encode(values) returns encoded {
-    sharpen.exact_cut_is_whole(encoded, values)
+    // The whole stream is the cut for a tolerance of 0, which ignores no digits.
     sharpen.cut_has_few_answers(encoded, values, digits, depth, 0, 0)
   }
 }

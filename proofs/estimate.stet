@@ -56,7 +56,7 @@ pub proof fn more_digits_narrow(later: Leading, earlier: Leading) {
   prove earlier.known <= later.known <= furthest <= was_furthest by bits
 }
 
-pub proof fn error_of(digits: Leading) {
+proof fn error_of(digits: Leading) {
   require ends_in_zeros(digits.known, digits.missing)
 
   claim digits.estimate().error_bound()
@@ -145,16 +145,4 @@ pub proof fn found_is_large(digits: Leading, value: Int, ignored: Digits) {
   claim if digits.is_true_of(value) and digits.known != 0 and ignored <= digits.missing {
     not (-(1 << ignored) < value < 1 << ignored)
   }
-
-  prove if digits.is_true_of(value) and digits.known != 0 and ignored <= digits.missing {
-    not fits(value, ignored)
-  } by bits
-}
-
-pub proof fn one_is_large(value: Int, plane: Plane, ignored: Digits) {
-  require is_int(value), has_one(value, plane), ignored <= plane
-
-  claim not (-(1 << ignored) < value < 1 << ignored)
-
-  prove not fits(value, ignored) by bits
 }

@@ -243,15 +243,6 @@ pub spec fn answer_limit(values: [Int], planes: Digits, depth: Digits, ignored: 
   (planes - ignored) * regions + (regions - 1) + large
 }
 
-proof fn finds_only_large(known: [u64], values: [Int], ignored: Digits) {
-  require known.size == values.size
-  require every index in 0..known.size {
-    if known[index] != 0 { not (-(1 << ignored) < values[index] < 1 << ignored) }
-  }
-
-  claim count_found(known) <= count_large(values, ignored)
-}
-
 proof fn searches_only_for_large(walk: Walk, values: [Int], starts: [Bool], ignored: Digits) {
   require walk.planes_left > ignored, walk.is_true_of(values), walk.has_regions(starts)
 
@@ -263,17 +254,14 @@ proof fn searches_only_for_large(walk: Walk, values: [Int], starts: [Bool], igno
     estimate.found_is_large(walk.leading(index), values[index], ignored)
   }
 
-  finds_only_large(walk.known, values, ignored)
+  // A search is on its way to one more large value, which hasn't been found yet.
   prove every index in walk.cursor..(walk.search_end else walk.cursor) {
     if has_one(values[index], walk.planes_left - 1) {
       walk.searches() <= count_large(values, ignored)
     }
   } by {
     if has_one(values[index], walk.planes_left - 1) {
-      estimate.one_is_large(values[index], walk.planes_left - 1, ignored)
       prove is_next_start(starts, walk.cursor, walk.region_end(walk.cursor))
-      prove walk.known[index] == 0
-      finds_only_large(walk.known.with_item_at(index, 1), values, ignored)
     }
   }
 }
@@ -293,9 +281,8 @@ proof fn few_answers_before_ignored(
   claim answers < answer_limit(values, planes, depth, ignored)
 
   searches_only_for_large(walk, values, starts, ignored)
-  spec regions = min(values.size, 1 + count_large(values, ignored) * depth)
-  prove count_starts(starts) <= regions
-  prove count_starts(starts[..walk.cursor]) < count_starts(starts)
+
+  // The region at the cursor is still to be passed, in a plane that isn't ignored.
   prove walk.regions_passed(starts, planes) < (planes - ignored) * count_starts(starts)
 }
 

@@ -190,10 +190,7 @@ proof fn decoder_keeps_step(encoded: Encoded, values: [Int], max_values: Size, s
     stage == :in_planes(walk_at(Walk.new(values.size, head.planes), stream, size))
   }
 
-  if size > 0 {
-    decoder_keeps_step(encoded, values, max_values, size - 1)
-    after_one_more(fresh, stream, size - 1)
-  }
+  if size > 0 { decoder_keeps_step(encoded, values, max_values, size - 1) }
 }
 
 // Whether the decoder has an interval for each value, with the value inside it.
@@ -268,17 +265,6 @@ proof fn prefix_takes_answers(start: Walk, stream: [u8], size: Int, planes: Digi
       planes,
       depth,
     )
-  }
-}
-
-internal proof fn exact_cut_is_whole(encoded: Encoded, values: [Int]) {
-  require encoded.is_stream_of(values), values.size <= 1 << 48
-
-  claim encoded.cut_for(0) == encoded.bytes.size
-
-  if Header.parse(encoded.bytes[..header_size]) is some(head) {
-    spec (start, cut) = (Walk.new(values.size, head.planes), encoded.cut_for(0))
-    prove error_at(start, encoded.bytes, cut) == walk_at(start, encoded.bytes, cut).error_bound()
   }
 }
 

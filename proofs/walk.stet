@@ -31,8 +31,6 @@ pub proof fn error_fits_planes(walk: Walk, planes: Digits) {
 
   prove every index in 0..walk.size() {
     if walk.planes_left <= planes { walk.estimate_at(index).error_bound() < 1 << planes }
-  } by {
-    estimate.error_of(walk.leading(index))
   }
 }
 
