@@ -9,6 +9,7 @@ pub module
 part proofs/sharpen
 
 must not panic
+must terminate
 
 import ./estimate { Digits, magnitude_of }
 import ./header { Header }
