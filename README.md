@@ -74,10 +74,11 @@ For any bytes at all, even damaged ones:
 - They don't cover running out of memory. If `max_values` is more than the machine can hold, 11 hostile bytes can exhaust it.
 - A damaged stream may well be accepted, and its intervals then needn't hold the true values.
 - The limits on size go by whole planes. Which values sharpen first within a plane follows from the format, which is only tested.
-- Nothing checks speed or memory, or that `error_bound()` takes constant time. The times above, and the 10 bytes for each value, were measured by hand.
+- Nothing is proved about speed or memory. The times above, and the 10 bytes for each value, were measured by hand.
 
 ## What's only tested
 - That the bytes are in the format described. The encoder is compared with a plain one, and with streams worked by hand. For arrays of a million values, test/large.stet checks each stream's exact size against a separate count.
 - That each interval shows every digit that has come. At every prefix, the intervals are compared with those that the plain encoder's bits allow.
 - That the bits which pad the last byte are zeros, and are ignored when they're read.
+- That `error_bound()` and a small push stay cheap in a large array. test/large.stet calls both for every byte, against a loose deadline.
 - The wording of each refusal's message.

@@ -47,6 +47,22 @@ fn stream_size(values: [Int]) -> Int {
   sharpen.header_size + cost.bits_from(cost.planes).ceil_div(8)
 }
 
+// Asks for the error bound after every byte, as a viewer on a slow link might. The deadline is over
+// a hundred times what that takes, and far less than if each call passed over the array.
+fn check_bytes_are_cheap(kind: Kind, stream: [u8], size: Size) {
+  deadline = Clock.monotonic() + 10s + 50us * size
+  var decoder = Decoder.new(size), previous = u64.max_value()
+  for at, byte in stream {
+    decoder.push([byte])
+    bound = decoder.error_bound() else continue
+    if bound > previous { panic("the {kind} stream's error bound rose at byte {at}") }
+    previous = bound
+    if at % 1024 == 0 and Clock.monotonic() > deadline {
+      panic("the {kind} stream is too slow when it comes a byte at a time")
+    }
+  }
+}
+
 fn measure(kind: Kind, size: Size) {
   values = sample(kind, size)
   started = Clock.monotonic()
@@ -76,6 +92,7 @@ fn measure(kind: Kind, size: Size) {
     panic("the {kind} stream has {encoded.bytes.size} bytes, and the format gives {expected}")
   }
 
+  check_bytes_are_cheap(kind, encoded.bytes, size)
   Console.print(
     "{kind}: {encoded.bytes.size.with_commas()} bytes, {cut.with_commas()} to be within {tolerance}, "
       + "encoded in {(encoded_at - started).ms()} ms, decoded in {(decoded_at - encoded_at).ms()} ms"
