@@ -6,6 +6,13 @@
   either way". It isn't an interval's width, or an average over the array.
 - **What does a prefix give before it says how long the array is?** Nothing: there are no estimates
   until the header has arrived, so even the loosest tolerance needs the header.
+- **Should damage be noticed?** There's no checksum, so one flipped bit usually gives a stream that
+  counts as complete, with wrong "exact" values. A checksum at the end would catch that, but would
+  change the format, and wouldn't protect a prefix. For now the link has to deliver bytes unchanged.
+- **Should a decoder survive a `max_values` that the machine can't hold?** It sets memory aside for
+  every value when the header comes, so with such a limit 11 bytes can end the program, in spite of
+  rule 6. It could keep only the regions instead, and grow with the bytes that have come, but
+  `estimate_at` would then be a search, and `estimates()` would still need room for every value.
 
 ## Rules that must always hold
 1. Wherever the stream is cut, every true value lies inside the interval that I'm shown.

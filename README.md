@@ -33,7 +33,7 @@ demo/main.stet draws a signal of 72,000 values as it sharpens. Build it with `st
 |-|-|
 | `encode(values)` | Encodes any array of Ints. The result's `bytes` are the stream. |
 | `encoded.cut_for(tolerance)` | Returns the size of the shortest prefix whose estimates are all within the tolerance of both ends of their intervals. |
-| `Decoder.new(max_values)` | Makes a decoder for one stream. It takes 10 bytes of memory for each value, so choose a limit that you can afford. |
+| `Decoder.new(max_values)` | Makes a decoder for one stream. It takes 10 bytes of memory for each value, and the list from `estimates()` takes 24 more, or 8 from `exact_values()`. A header alone can ask for all of that, so choose a limit that you can afford. |
 | `decoder.push(bytes)` | Takes the next bytes. It fails with `:not_a_stream`, `:too_many_values` or `:bytes_after_end`. |
 | `decoder.estimate_at(index)`, `estimates()` | Return one estimate or all of them. Each has a `value`, a `low`, a `high` and an `error_bound()`. |
 | `decoder.error_bound()` | Returns the largest error bound of any estimate, in constant time. |
@@ -47,7 +47,7 @@ The stream has one bit plane after another: the same binary digit of every value
 
 Only zeros are cheap, so subtract any large baseline first. There's no checksum: the guarantees are for bytes that arrive unchanged and in order.
 
-Ten million 16-bit values take about a second to encode on one core, and 64-bit ones two or three. Decoding is quicker. test/large.stet times that when it's built and given the number of values.
+Ten million 16-bit values take about a second to encode on one core, and 64-bit ones two to five. Decoding is quicker. test/large.stet times that when it's built and given the number of values.
 
 ## What's proved
 For every array of Ints, and any decoder whose `max_values` allows it (proved.stet):
@@ -68,13 +68,13 @@ For any bytes at all, even damaged ones:
 - `error_bound()` is that of the worst estimate.
 - A decoder never holds more than `max_values` values.
 
-`encode` and `push` are also proved always to finish, and no call panics, so no rule rests on a check at run time.
+Every call is also proved to finish, and never to panic unless memory runs out, so no rule rests on a check at run time.
 
 ## Where the proofs stop
-- They don't cover running out of memory. If `max_values` is more than the machine can hold, 11 hostile bytes can exhaust it.
-- A damaged stream may well be accepted, and its intervals then needn't hold the true values.
+- They don't cover running out of memory. If `max_values` is more than the machine can hold, 11 hostile or damaged bytes can end the program.
+- A damaged stream may well be accepted, and its intervals then needn't hold the true values. It can even count as complete, with `exact_values()` that are wrong.
 - The limits on size go by whole planes. Which values sharpen first within a plane follows from the format, which is only tested.
-- Nothing is proved about speed or memory. The times above, and the 10 bytes for each value, were measured by hand.
+- Nothing is proved about speed or memory. The times above, and the memory for each value, were measured by hand.
 
 ## What's only tested
 - That the bytes are in the format described. The encoder is compared with a plain one, and with streams worked by hand. For arrays of a million values, test/large.stet checks each stream's exact size against a separate count.

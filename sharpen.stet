@@ -112,7 +112,7 @@ pub type Decoder { max_values: Size, stage: Stage }
   claim if @stage is :in_planes(received) { received.size() <= @max_values }
 
 // A header alone can stand for any number of zeros, and the decoder takes 10 bytes of memory for
-// each value. So it refuses a stream of more than max_values.
+// each value, or 34 with the list from estimates(). So it refuses a stream of more than max_values.
 pub fn Decoder.new(max_values: Size) -> Decoder { Decoder { max_values, stage: :in_header([]) } }
 
 // Takes the stream's next bytes, in pieces of any size. A failure keeps all that came before the

@@ -86,6 +86,8 @@ test "a stream of more than max_values is refused, with its number of values" {
   expect decoder.size() is none
 }
 
+// With no limit, a smaller count can still fill the memory, as a thorough run notes when it damages
+// this header. That's an open question in NOTES.md.
 test "a header of more values than a list can hold is refused, even with no limit" {
   value_count = u64(each(Size.max_items() + 1, Size.largest()))
   var decoder = Decoder.new(Size.largest())
