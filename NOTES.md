@@ -1,34 +1,44 @@
 # Notes
 
 ## Open questions about the spec
-- **What does a tolerance measure?** The spec doesn't say. Here it's the furthest that any one
-  estimate may be from either end of its interval, so a tolerance of 5 means "right to within 5,
-  either way". It isn't an interval's width, or an average over the array.
-- **What does a prefix give before it says how long the array is?** Nothing: there are no estimates
-  until the header has arrived, so even the loosest tolerance needs the header.
-- **Should damage be noticed?** There's no checksum, so one flipped bit usually gives a stream that
-  counts as complete, with wrong "exact" values. A checksum at the end would catch that, but would
-  change the format, and wouldn't protect a prefix. For now the link has to deliver bytes unchanged.
-- **Should a decoder survive a `max_values` that the machine can't hold?** It sets memory aside for
-  every value when the header comes, so with such a limit 11 bytes can end the program, in spite of
-  rule 6. It could keep only the regions instead, and grow with the bytes that have come, but
-  `estimate_at` would then be a search, and `estimates()` would still need room for every value.
+None.
 
 ## Rules that must always hold
+These hold for both kinds of stream, plain and smooth, unless they name one.
+
 1. Wherever the stream is cut, every true value lies inside the interval that I'm shown.
 2. More bytes never widen an interval, or move either of its ends outward.
 3. The complete stream gives me back my array exactly, whatever integers it holds.
 4. The suggested cut meets my tolerance, and no shorter prefix does.
 5. What I see depends only on which bytes have come, and not on how the link split them up.
-6. Bytes that aren't a stream can't crash the viewer, or make it hold more values than I allowed.
-7. One bit dismisses a region that's still zero in a plane, however large it is, so a mostly zero
-   array has a short stream.
+6. Bytes that aren't a stream can't make the viewer hold more values than I allowed, and can't crash
+   it. For that, I have to choose a limit that my machine can hold.
+7. In a plain stream, one bit dismisses a region that's still zero in a plane, however large it is,
+   so a mostly zero array has a short stream.
 8. A rough version comes early: the cut for a tolerance of 2^j − 1 doesn't wait for the last j planes.
+9. Adding the same number to every value moves each interval of a smooth stream by that number, and
+   changes no cut.
+10. No interval of a smooth stream reaches outside the range that I'm given, even if the bytes are
+    damaged.
+11. With just a smooth stream's header, every interval runs exactly from my lowest value to my
+    highest. If those are equal, or the array is empty, the header is the whole stream.
+12. In a smooth stream, a stretch of equal values costs very little, however long it is and whatever
+    its value.
+13. If my highest value less my lowest has d binary digits, a smooth stream has at most d + 2 bits
+    for each value after its header, rounded up to a byte.
 
 ## Other rules that a user would notice
+- A tolerance is the furthest that any one estimate may be from either end of its interval.
+- There are no estimates before the whole header has come, so even the loosest tolerance needs it.
 - When an interval has two middle values, the estimate is the one nearer to zero.
-- Once the lowest Int's sign has come, its interval reaches upward from it, with the same width as
-  any other's, so it only becomes exact with the last plane. Its estimate is the lower middle value.
+- In a plain stream, once the lowest Int's sign has come, its interval reaches upward from it, with
+  the same width as any other's, so it only becomes exact with the last plane. Its estimate is the
+  lower middle value.
+- A smooth header's range is impossible if its low end is above its high end, if it has two
+  different ends for one value, or if it's anything but 0 to 0 for no values. That header is refused
+  as not a stream, even if it has too many values as well.
+- Bytes that begin like a smooth header are judged when all of that header has come. Any others are
+  judged at the size of a plain header, which is also where an older viewer refuses a smooth stream.
 - A failed push keeps all that came before the byte that was refused, and every later byte is
   refused too, for the same reason. A push of no bytes always succeeds.
 - The bits that pad the last byte are written as zeros, and are ignored when they're read.
