@@ -10,6 +10,9 @@ pub type Digits = Int where 0 <= it <= 64
 // A digit's position, where 0 is the ones.
 pub type Plane = Int where 0 <= it < 64
 
+// The numbers from low to high, inclusive.
+pub data ValueRange { low: Int, high: Int } where low <= high
+
 // The true value is between low and high, inclusive, and value is the middle of that interval.
 pub data Estimate { value: Int, low: Int, high: Int } where low <= value <= high
 
