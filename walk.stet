@@ -144,7 +144,7 @@ pub fn Walk.write_byte(edit self, values: [Int]) -> u8 {
 }
 
 // Returns one of a byte's answers, where 0 is the first.
-fn bit_of(byte: u8, position: Int) -> Bool {
+pub fn bit_of(byte: u8, position: Int) -> Bool {
   require 0 <= position < 8
 
   (u64(byte) >> (7 - position)) & 1 == 1
