@@ -18,6 +18,8 @@
 // The middle half keeps close neighbors together when they're on both sides of an interval's
 // center. And as each half is inside its interval, no bits at all can lead outside the range.
 
+part proofs/smooth_walk
+
 must not panic
 
 import ./estimate { Estimate, ValueRange }
@@ -42,9 +44,18 @@ pub type SmoothWalk {
   question: Question,
 } where is_start.size == lows.size, end <= lows.size, width == 0 or cursor < end
   claim every index, low in @lows { @range.low <= low and low + @width_at(index) <= @range.high }
+  claim every index in @cursor + 1..@end { not @is_start[index] }
+  claim @question is :misses_lower_half or @end - @cursor > 1
 
 // Starts with `size` values, of which it's only known that they're in the range.
 pub fn SmoothWalk.new(size: ValueCount, range: ValueRange) -> SmoothWalk {
+  claim result.size() == size and result.range == range
+  claim every values: List<Int> {
+    if values.size == size and values.all(value => range.low <= value <= range.high) {
+      result.is_true_of(values)
+    }
+  }
+
   SmoothWalk {
     range,
     lows: List.filled(size, range.low),
@@ -62,6 +73,8 @@ pub fn SmoothWalk.is_complete(self) -> Bool { @width == 0 }
 
 pub fn SmoothWalk.estimate_at(self, index: Size) -> Estimate {
   require index < @size()
+  claim @range.low <= result.low and result.high <= @range.high
+  claim result.value == (result.low + result.high) / 2
 
   low = @lows[index]
   high = above(low, @width_at(index))
@@ -71,11 +84,24 @@ pub fn SmoothWalk.estimate_at(self, index: Size) -> Estimate {
 }
 
 // Returns the largest error bound of any estimate, which is that of the one at the cursor.
-pub fn SmoothWalk.error_bound(self) -> u64 { @width - @width / 2 }
+pub fn SmoothWalk.error_bound(self) -> u64 {
+  claim every index in 0..@size() { @estimate_at(index).error_bound() <= result }
+  claim result == 0 or @estimate_at(@cursor).error_bound() == result
+  claim (result == 0) == @is_complete()
+
+  @width - @width / 2
+}
 
 // Takes eight answers, from the highest bit down. Any after the last question are padding.
 pub fn SmoothWalk.read_byte(edit self, byte: u8) {
+  claim @extends(old self)
+  claim self == (old self).after_byte(byte)
+
   for i in 0..8 {
+    // write_byte's loop keeps the same invariant, which is why the two sides stay in step.
+    invariant self == (old self).after_bits(byte, i)
+    invariant @extends(old self)
+
     if not @is_complete() { @learn(bit_of(byte, i)) }
   }
 }
@@ -83,12 +109,23 @@ pub fn SmoothWalk.read_byte(edit self, byte: u8) {
 // Answers eight questions about the values, and returns the answers as read_byte takes them.
 pub fn SmoothWalk.write_byte(edit self, values: [Int]) -> u8 {
   require values.size == @size()
+  proved require @is_true_of(values)
+  claim @is_true_of(values)
+  claim self == (old self).after_byte(result)
+  claim (old self).is_complete() or @bits_left() < (old self).bits_left()
 
   var byte = u8(0)
   for i in 0..8 {
+    invariant self == (old self).after_bits(byte, i)
+    invariant @is_true_of(values)
+    invariant i == 0 or (old self).is_complete() or @bits_left() < (old self).bits_left()
+    invariant every later in i..8 { not bit_of(byte, later) }
+
     if not @is_complete() {
       answer = @true_answer(values)
+      spec earlier = byte
       byte |= u8(answer) << (7 - i)
+      proof later_bits_are_ignored(old self, earlier, byte, i)
       @learn(answer)
     }
   }
@@ -123,6 +160,7 @@ inline fn SmoothWalk.true_answer(self, values: [Int]) -> Bool {
 // Says whether any value of the region at the cursor is outside this half of its interval.
 inline fn SmoothWalk.misses(self, half: Half, values: [Int]) -> Bool {
   require not @is_complete(), values.size == @size()
+  claim result == not @is_all_in(half, values)
 
   (rise, width) = (@rise(half), @width / 2)
 
@@ -141,6 +179,12 @@ inline fn SmoothWalk.misses(self, half: Half, values: [Int]) -> Bool {
 // Records the answer to the current question. Either answer is possible for any question.
 inline fn SmoothWalk.learn(edit self, answer: Bool) {
   require not @is_complete()
+  claim @extends(old self) and @bits_left() < (old self).bits_left()
+  claim every values: List<Int> {
+    if (old self).is_true_of(values) and answer == (old self).true_answer(values) {
+      @is_true_of(values)
+    }
+  }
 
   match @question {
     :misses_both_ends => @question = if answer { :misses_middle_half } else { :misses_lower_half }
@@ -160,14 +204,16 @@ inline fn SmoothWalk.split(edit self) {
 // Leaves each value of the region the half with this rise, and moves to the next region.
 inline fn SmoothWalk.narrow(edit self, rise: u64) {
   require not @is_complete()
+  proved require rise <= @rise(:upper)
+  claim @has_narrowed(old self, rise)
 
   // As in `misses`, a region of one value stays out of the loop.
   @lows[@cursor] = above(@lows[@cursor], rise)
   for index in @cursor + 1..@end { @lows[index] = above(@lows[index], rise) }
 
-  (start, width) = if @end < @size() { (@end, @width) } else { (0, @width / 2) }
+  (start, width) = if @end < @lows.size { (@end, @width) } else { (0, @width / 2) }
   var end = start + 1
-  while end < @size() and not @is_start[end] { end += 1 }
+  while end < @lows.size and not @is_start[end] { end += 1 }
   (@cursor, @end, @width) = (start, end, width)
   @question = first_question(end - start)
 }
