@@ -5,7 +5,7 @@
 must not panic
 
 import ./estimate { Digits }
-import ./sharpen { Decoder, Refusal }
+import ./sharpen { Decoder, Refusal, ValueRange }
 
 // Any prefix is accepted. If it has the header, each value is inside the interval that it's given.
 pub fn prefix_holds_every_value(values: [Int], max_values: Size, size: Size) -> Bool {
@@ -140,7 +140,8 @@ pub proof fn zeros_are_just_a_header(values: [Int]) {
 }
 
 // The header decides whether any bytes are taken for a stream, and if not, which refusal they get.
-// This reads the header for itself, so that it shares no mistake with header.stet.
+// It also decides the range, whatever follows. This reads the header for itself, so that it shares
+// no mistake with header.stet or smooth_header.stet.
 pub fn header_gets_the_right_answer(bytes: [u8], max_values: Size) -> Bool {
   claim result
 
@@ -148,17 +149,30 @@ pub fn header_gets_the_right_answer(bytes: [u8], max_values: Size) -> Bool {
   var decoder = Decoder.new(max_values)
   refusal = refusal_of(edit decoder, bytes)
   if bytes.size < 11 { return refusal is none and decoder.size() is none }
-  if bytes[0] != 'S' or bytes[1] != '1' or bytes[2] > 64 {
+  is_smooth = bytes[0] == 'S' and bytes[1] == 'M' and bytes[2] == '1'
+  if is_smooth and bytes.size < 27 { return refusal is none and decoder.size() is none }
+
+  count = bytes.load_be64(3)
+  var is_header = bytes[0] == 'S' and bytes[1] == '1' and bytes[2] <= 64
+  var range: ValueRange? = none
+  if is_smooth {
+    (low, high) = (Int.wrap(bytes.load_be64(11)), Int.wrap(bytes.load_be64(19)))
+    is_header = (low < high and count > 1) or (low == high and (count > 0 or low == 0))
+    if is_header and count > 0 { range = ValueRange { low, high } }
+  }
+
+  if not is_header {
     return refusal is some(:not_a_stream) and decoder.size() is none
   }
 
   // No list has over 2^48 items, so no limit allows more.
-  count = bytes.load_be64(3)
   if count > u64(max_values) or count > 1 << 48 {
     return refusal == Refusal.too_many_values(count) and decoder.size() is none
   }
 
-  decoder.size() == Size(count) and (refusal is none or refusal is some(:bytes_after_end))
+  decoder.size() == Size(count)
+    and decoder.range() == range
+    and (refusal is none or refusal is some(:bytes_after_end))
 }
 
 // Once a header is accepted, a byte is refused just when the stream was complete without it.
@@ -195,6 +209,7 @@ pub fn refusal_keeps_what_came(decoder: Decoder, byte: u8, index: Int) -> Bool {
   if refusal_of(edit next, [byte]) is none { return true }
   next.size() == decoder.size()
     and next.estimate_at(index) == decoder.estimate_at(index)
+    and next.range() == decoder.range()
     and next.error_bound() == decoder.error_bound()
     and next.is_complete() == decoder.is_complete()
 }

@@ -1,8 +1,10 @@
 // Encodes an array of integers from its most significant bits downward, so that any prefix of the
 // bytes gives an estimate of each value, and an interval that the value is sure to be in.
 //
-// A stream is a header (header.stet), and then one bit for each answer of a walk through the bit
-// planes (walk.stet). There's no checksum, so a changed byte can give wrong intervals.
+// A stream is a header, and then one bit for each answer of a walk through the planes. A plain one
+// (header.stet, walk.stet) is for arrays that are mostly zero, and a smooth one
+// (smooth_header.stet, smooth_walk.stet) for those whose neighbors are close. There's no checksum,
+// so a changed byte can give wrong intervals.
 
 pub module
 
@@ -13,12 +15,16 @@ must terminate
 
 import ./estimate { Digits, magnitude_of }
 import ./header { Header }
+import ./kinds { AnyHeader, AnyWalk, header_size_of }
+import ./smooth_header { SmoothHeader }
 import ./walk { ValueCount, Walk }
 
 pub type Estimate = estimate.Estimate
+pub type ValueRange = estimate.ValueRange
 
-// The size of the shortest prefix that gives any estimates.
+// The size of the shortest prefix that gives any estimates, for a plain stream and a smooth one.
 pub const header_size = header.header_size
+pub const smooth_header_size = smooth_header.smooth_header_size
 
 // The shortest prefix that has this error bound.
 data Milestone { size: Size, error_bound: u64 }
@@ -29,20 +35,30 @@ pub type Encoded { pub readonly bytes: List<u8>, milestones: List<Milestone> }
 
 // Encodes any array of Ints. What the claim means for a decoder is spelled out in proved.stet.
 pub fn encode(values: [Int]) -> Encoded {
-  claim result.is_stream_of(values)
+  claim result.is_plain_stream_of(values)
   claim terminates
 
-  planes = planes_needed(values)
-  var bytes = Header { planes, value_count: u64(values.size) }.bytes()
-  var sent = Walk.new(values.size, planes)
+  stream_with(
+    :plain(Header { planes: planes_needed(values), value_count: u64(values.size) }),
+    values,
+  )
+}
+
+fn stream_with(head: AnyHeader, values: [Int]) -> Encoded {
+  require head.value_count() == values.size
+  proved require AnyWalk.new(head, values.size).is_true_of(values)
+  claim result.header() == head and result.is_stream_of(values)
+
+  var bytes = head.bytes()
+  var sent = AnyWalk.new(head, values.size)
   var milestones = List<Milestone>()
   spec start = sent
-  spec head = bytes
+  spec head_bytes = bytes
   while not sent.is_complete() {
     decreases (sent.work_left().0, sent.work_left().1, sent.work_left().2)
-    invariant bytes.size >= header_size and bytes[..header_size] == head
+    invariant bytes.size >= start.header_size() and bytes[..start.header_size()] == head_bytes
     invariant sent.is_true_of(values) and sent == walk_at(start, bytes, bytes.size)
-    invariant every size in header_size..bytes.size {
+    invariant every size in start.header_size()..bytes.size {
       walk_at(start, bytes, size).is_true_of(values)
         and not walk_at(start, bytes, size).is_complete()
     }
@@ -69,11 +85,11 @@ pub fn Encoded.cut_for(self, tolerance: u64) -> Size {
   claim result <= @bytes.size
 
   // An earlier prefix's bound is over the tolerance, and this one's isn't.
-  claim every start: Walk {
-    if @bytes.size >= header_size and are_milestones(@milestones, start, @bytes) {
-      header_size <= result
+  claim every start: AnyWalk {
+    if @bytes.size >= start.header_size() and are_milestones(@milestones, start, @bytes) {
+      start.header_size() <= result
         and (result == @bytes.size or error_at(start, @bytes, result) <= tolerance)
-        and every size in header_size..result { error_at(start, @bytes, size) > tolerance }
+        and every size in start.header_size()..result { error_at(start, @bytes, size) > tolerance }
     }
   }
 
@@ -103,16 +119,16 @@ Refusal is Shown {
   }
 }
 
-type Stage = in_header(List<u8>) | refused(Refusal) | in_planes(Walk)
+type Stage = in_header(List<u8>) | refused(Refusal) | in_planes(AnyWalk)
 
 // Receives one stream. It has no estimates until the header has arrived.
 pub type Decoder { max_values: Size, stage: Stage }
-  claim if @stage is :in_header(start) { start.size < header_size }
+  claim if @stage is :in_header(start) { start.size < header_size_of(start) }
   // It never holds more values than its user allowed.
   claim if @stage is :in_planes(received) { received.size() <= @max_values }
 
-// A header alone can stand for any number of zeros, and the decoder takes 10 bytes of memory for
-// each value, or 34 with the list from estimates(). So it refuses a stream of more than max_values.
+// A header alone can stand for any number of values, and the decoder takes up to 10 bytes of memory
+// for each, or 34 with the list from estimates(). So it refuses a stream of more than max_values.
 pub fn Decoder.new(max_values: Size) -> Decoder { Decoder { max_values, stage: :in_header([]) } }
 
 // Takes the stream's next bytes, in pieces of any size. A failure keeps all that came before the
@@ -152,14 +168,12 @@ fn Decoder.push_byte(edit self, byte: u8) fails Refusal {
   match edit @stage {
     :in_header(start) => {
       start.push(byte)
-      if start.size == header_size { @stage = stage_after_header(start, @max_values) }
+      if start.size == header_size_of(start) { @stage = stage_after_header(start, @max_values) }
     }
     :refused(_) => {}
     :in_planes(received) => {
       if received.is_complete() { fail :bytes_after_end }
-      spec earlier = received
       received.read_byte(byte)
-      proof walk.intervals_narrow(received, earlier)
     }
   }
 
@@ -167,11 +181,11 @@ fn Decoder.push_byte(edit self, byte: u8) fails Refusal {
 }
 
 fn stage_after_header(bytes: [u8], max_values: Size) -> Stage {
-  Header { planes, value_count } = Header.parse(bytes) else return :refused(:not_a_stream)
-  if ValueCount.of(value_count) is some(size) and size <= max_values {
-    :in_planes(Walk.new(size, planes))
+  head = AnyHeader.parse(bytes) else return :refused(:not_a_stream)
+  if ValueCount.of(head.value_count()) is some(size) and size <= max_values {
+    :in_planes(AnyWalk.new(head, size))
   } else {
-    :refused(:too_many_values(value_count))
+    :refused(:too_many_values(head.value_count()))
   }
 }
 
@@ -179,6 +193,20 @@ fn stage_after_header(bytes: [u8], max_values: Size) -> Stage {
 pub fn Decoder.size(self) -> Size? {
   :in_planes(received) = @stage else return none
   received.size()
+}
+
+// Returns the array's lowest and highest values. That's none if the header hasn't arrived, the
+// array is empty or the stream is a plain one.
+pub fn Decoder.range(self) -> ValueRange? {
+  // No interval reaches outside it, whatever bytes have come.
+  claim if result is some(range) {
+    every index: Int {
+      if @estimate_at(index) is some(shown) { range.low <= shown.low and shown.high <= range.high }
+    }
+  }
+
+  :in_planes(received) = @stage else return none
+  received.range()
 }
 
 // Says whether the whole stream has arrived, which makes every estimate exact.

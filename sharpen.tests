@@ -170,3 +170,42 @@ test "the decoder's error bound is that of its worst estimate" (values: List<Int
     expect decoder.error_bound() == worst
   }
 }
+
+fn smooth_header_of(value_count: u64, low: Int, high: Int) -> List<u8> {
+  concat(["SM1", value_count.be_bytes(), u64.wrap(low).be_bytes(), u64.wrap(high).be_bytes()])
+}
+
+test "a smooth stream, worked by hand" {
+  // smooth_walk.tests explains these answers.
+  bytes = smooth_header_of(4, 10, 17) + [0b11110110, 0b01100111, 0b01_000000]
+
+  expect decoded(bytes[..26]).estimates() is none and decoded(bytes[..26]).range() is none
+  expect decoded(bytes[..27]).estimate_at(2) == Estimate { value: 13, low: 10, high: 17 }
+  expect decoded(bytes[..28]).estimate_at(2) == Estimate { value: 13, low: 12, high: 15 }
+  expect decoded(bytes[..29]).estimate_at(2) == Estimate { value: 13, low: 13, high: 14 }
+  expect decoded(bytes[..29]).exact_values() is none
+  expect decoded(bytes).exact_values() == [10, 17, 13, 14]
+  expect decoded(bytes[..each(27..=30)]).range() == ValueRange { low: 10, high: 17 }
+}
+
+test "a plain stream has no range" {
+  bytes = encode([0, 1, -5, 0]).bytes
+  expect decoded(bytes[..each(0..=13)]).range() is none
+}
+
+test "a smooth header is judged at its last byte, and an impossible range comes before the limit" {
+  (bytes, refusal) = each(
+    (smooth_header_of(2, 1, 0), Refusal.not_a_stream),
+    (smooth_header_of(1, 0, 1), Refusal.not_a_stream),
+    (smooth_header_of(0, 0, 1), Refusal.not_a_stream),
+    (smooth_header_of(4, 1, 0), Refusal.not_a_stream),
+    (smooth_header_of(4, 0, 1), Refusal.too_many_values(4)),
+    (smooth_header_of(u64.max_value(), 0, 1), Refusal.too_many_values(u64.max_value())),
+  )
+
+  var decoder = Decoder.new(3)
+  decoder.push(bytes[..smooth_header_size - 1])
+  expect decoder.push(bytes[smooth_header_size - 1..]) fails refusal
+  expect decoder.push([0]) fails refusal
+  expect decoder.size() is none and decoder.range() is none
+}

@@ -3,17 +3,17 @@
 part of sharpen
 
 // The walk that a stream's first `size` bytes leave, if its header leaves `start`.
-spec fn walk_at(start: Walk, stream: [u8], size: Int) -> Walk {
+spec fn walk_at(start: AnyWalk, stream: [u8], size: Int) -> AnyWalk {
   require size <= stream.size
 
-  if size <= header_size {
+  if size <= start.header_size() {
     start
   } else {
     walk_at(start, stream, size - 1).after_byte(stream[size - 1])
   }
 }
 
-spec fn error_at(start: Walk, stream: [u8], size: Int) -> u64 {
+spec fn error_at(start: AnyWalk, stream: [u8], size: Int) -> u64 {
   opaque
 
   require size <= stream.size
@@ -22,15 +22,15 @@ spec fn error_at(start: Walk, stream: [u8], size: Int) -> u64 {
 }
 
 // Whether the milestones are in order, and have the error bound of every prefix short of the whole.
-spec fn are_milestones(milestones: [Milestone], start: Walk, stream: [u8]) -> Bool {
+spec fn are_milestones(milestones: [Milestone], start: AnyWalk, stream: [u8]) -> Bool {
   (every milestone in milestones {
-    header_size <= milestone.size < stream.size
+    start.header_size() <= milestone.size < stream.size
       and error_at(start, stream, milestone.size) == milestone.error_bound
   })
     and (every j in 0..milestones.size {
       every i in 0..j { milestones[i].size < milestones[j].size }
     })
-    and every size in header_size..stream.size {
+    and every size in start.header_size()..stream.size {
       any milestone in milestones {
         milestone.size <= size and milestone.error_bound == error_at(start, stream, size)
       }
@@ -40,11 +40,13 @@ spec fn are_milestones(milestones: [Milestone], start: Walk, stream: [u8]) -> Bo
 proof fn milestones_keep_up(
   were: [Milestone],
   milestones: [Milestone],
-  start: Walk,
+  start: AnyWalk,
   stream: [u8],
   longer: [u8],
 ) {
-  require stream.is_prefix_of(longer), header_size <= stream.size, longer.size == stream.size + 1
+  require stream.is_prefix_of(longer),
+    start.header_size() <= stream.size,
+    longer.size == stream.size + 1
   require are_milestones(were, start, stream)
 
   spec error_bound = walk_at(start, stream, stream.size).error_bound()
@@ -64,26 +66,37 @@ spec fn has_no_spare_plane(values: [Int], planes: Digits) -> Bool {
   planes == 0 or any value in values { not estimate.fits(value, planes - 1) }
 }
 
+pub spec fn Encoded.header_size(self) -> Size { header_size_of(@bytes) }
+
+spec fn Encoded.header(self) -> AnyHeader? {
+  if @bytes.size < @header_size() { none } else { AnyHeader.parse(@bytes[..@header_size()]) }
+}
+
 // Whether each prefix leaves a walk that's true of the values, and only the whole completes it.
 pub spec fn Encoded.is_stream_of(self, values: [Int]) -> Bool {
-  if @bytes.size < header_size { return false }
-  Header { planes, value_count } = Header.parse(@bytes[..header_size]) else return false
-  start = Walk.new(values.size, planes)
+  head = @header() else return false
+  start = AnyWalk.new(head, values.size)
   are_milestones(@milestones, start, @bytes)
-    and value_count == values.size
-    and has_no_spare_plane(values, planes)
-    and every size in header_size..=@bytes.size {
+    and head.value_count() == values.size
+    and every size in start.header_size()..=@bytes.size {
       sent = walk_at(start, @bytes, size)
       sent.is_true_of(values) and sent.is_complete() == (size == @bytes.size)
     }
+}
+
+pub spec fn Encoded.is_plain_stream_of(self, values: [Int]) -> Bool {
+  @is_stream_of(values)
+    and @header() is some(:plain(head))
+    and has_no_spare_plane(values, head.planes)
 }
 
 spec fn Decoder.after_byte(self, byte: u8) -> Decoder {
   opaque
 
   stage: Stage = match @stage {
-    :in_header(start) if start.size + 1 < header_size => :in_header(start + [byte])
-    :in_header(start) if start.size + 1 == header_size => stage_for(start + [byte], @max_values)
+    :in_header(start) if start.size + 1 < header_size_of(start + [byte]) =>
+      :in_header(start + [byte])
+    :in_header(start) => stage_for(start + [byte], @max_values)
     :in_planes(received) if not received.is_complete() => :in_planes(received.after_byte(byte))
     else => @stage
   }
@@ -92,13 +105,14 @@ spec fn Decoder.after_byte(self, byte: u8) -> Decoder {
 }
 
 spec fn stage_for(bytes: [u8], max_values: Size) -> Stage {
-  require bytes.size == header_size
+  require bytes.size <= smooth_header_size
 
-  Header { planes, value_count } = Header.parse(bytes) else return :refused(:not_a_stream)
+  head = AnyHeader.parse(bytes) else return :refused(:not_a_stream)
+  value_count = head.value_count()
 
   // No list holds over 2^48 items.
   if value_count > min(max_values, 1 << 48) { return :refused(:too_many_values(value_count)) }
-  :in_planes(Walk.new(value_count, planes))
+  :in_planes(AnyWalk.new(head, value_count))
 }
 
 spec fn Decoder.accepts_byte(self, byte: u8) -> Bool {
@@ -159,13 +173,14 @@ pub proof fn header_decides(bytes: [u8], max_values: Size) {
   spec fresh = Decoder.new(max_values)
   spec decoder = fresh.after(bytes)
   claim decoder.max_values == max_values
-  claim if bytes.size < header_size {
+  spec head_size = header_size_of(bytes)
+  claim if bytes.size < head_size {
     fresh.accepts(bytes) and decoder.stage is :in_header(start) and start == bytes
   }
 
-  claim if bytes.size >= header_size {
-    match stage_for(bytes[..header_size], max_values) {
-      :in_planes(start) => decoder.size() == start.size()
+  claim if bytes.size >= head_size {
+    match stage_for(bytes[..head_size], max_values) {
+      :in_planes(start) => decoder.size() == start.size() and decoder.range() == start.range()
       :refused(refusal) => decoder.stage == :refused(refusal) and not fresh.accepts(bytes)
       :in_header(_) => false
     }
@@ -185,9 +200,9 @@ proof fn decoder_keeps_step(encoded: Encoded, values: [Int], max_values: Size, s
   spec fresh = Decoder.new(max_values)
   spec stage = fresh.after(stream[..size]).stage
   claim fresh.accepts(stream[..size]) and fresh.after(stream[..size]).max_values == max_values
-  claim if size < header_size { stage is :in_header(start) and start == stream[..size] }
-  claim if size >= header_size and Header.parse(stream[..header_size]) is some(head) {
-    stage == :in_planes(walk_at(Walk.new(values.size, head.planes), stream, size))
+  claim if size < encoded.header_size() { stage is :in_header(start) and start == stream[..size] }
+  claim if size >= encoded.header_size() and encoded.header() is some(head) {
+    stage == :in_planes(walk_at(AnyWalk.new(head, values.size), stream, size))
   }
 
   if size > 0 { decoder_keeps_step(encoded, values, max_values, size - 1) }
@@ -205,15 +220,17 @@ pub proof fn prefix_holds_values(encoded: Encoded, values: [Int], max_values: Si
 
   spec decoder = Decoder.new(max_values).after(encoded.bytes[..size])
   claim Decoder.new(max_values).accepts(encoded.bytes[..size])
-  claim if size < header_size { decoder.size() is none } else { decoder.holds(values) }
+  claim if size < encoded.header_size() { decoder.size() is none } else { decoder.holds(values) }
   claim decoder.is_complete() == (size == encoded.bytes.size)
 
   decoder_keeps_step(encoded, values, max_values, size)
-  if decoder.stage is :in_planes(received) { walk.intervals_hold_values(received, values) }
+  if decoder.stage is :in_planes(received) { kinds.intervals_hold_values(received, values) }
 }
 
 pub proof fn prefix_gives_middles(encoded: Encoded, values: [Int], max_values: Size, size: Int) {
-  require encoded.is_stream_of(values), values.size <= max_values, 0 <= size <= encoded.bytes.size
+  require encoded.is_plain_stream_of(values),
+    values.size <= max_values,
+    0 <= size <= encoded.bytes.size
 
   spec decoder = Decoder.new(max_values).after(encoded.bytes[..size])
   claim every index, value in values {
@@ -221,7 +238,7 @@ pub proof fn prefix_gives_middles(encoded: Encoded, values: [Int], max_values: S
   }
 
   decoder_keeps_step(encoded, values, max_values, size)
-  if decoder.stage is :in_planes(received) { walk.estimates_are_middles(received, values) }
+  if decoder.stage is :in_planes(:plain(received)) { walk.estimates_are_middles(received, values) }
 }
 
 pub proof fn cut_is_shortest(
@@ -240,8 +257,8 @@ pub proof fn cut_is_shortest(
     == (size == encoded.cut_for(tolerance))
 
   decoder_keeps_step(encoded, values, max_values, size)
-  if Header.parse(encoded.bytes[..header_size]) is some(head) {
-    spec start = Walk.new(values.size, head.planes)
+  if encoded.header() is some(head) {
+    spec start = AnyWalk.new(head, values.size)
     prove error_at(start, encoded.bytes, size) == walk_at(start, encoded.bytes, size).error_bound()
   }
 }
@@ -249,22 +266,21 @@ pub proof fn cut_is_shortest(
 // Each byte after the header has eight answers, except that the last may have as few as one.
 proof fn prefix_takes_answers(start: Walk, stream: [u8], size: Int, planes: Digits, depth: Digits) {
   require header_size <= size <= stream.size, start.can_have_taken(0, planes, depth)
-  require every shorter in header_size..size { not walk_at(start, stream, shorter).is_complete() }
+  require every shorter in header_size..size {
+    not walk_at(:plain(start), stream, shorter).is_complete()
+  }
 
-  spec sent = walk_at(start, stream, size)
+  spec sent = walk_at(:plain(start), stream, size)
   spec padding = if size > header_size and sent.is_complete() { 7 } else { 0 }
-  claim sent.can_have_taken(8 * (size - header_size) - padding, planes, depth)
+  claim sent is :plain(inner)
+    and inner.can_have_taken(8 * (size - header_size) - padding, planes, depth)
 
   if size > header_size {
     prefix_takes_answers(start, stream, size - 1, planes, depth)
     spec answers = 8 * (size - 1 - header_size)
-    walk.byte_takes_answers(
-      walk_at(start, stream, size - 1),
-      stream[size - 1],
-      answers,
-      planes,
-      depth,
-    )
+    if walk_at(:plain(start), stream, size - 1) is :plain(before) {
+      walk.byte_takes_answers(before, stream[size - 1], answers, planes, depth)
+    }
   }
 }
 
@@ -276,7 +292,7 @@ internal proof fn cut_has_few_answers(
   ignored: Digits,
   tolerance: u64,
 ) {
-  require encoded.is_stream_of(values), values.size <= 1 << 48, values.size <= 1 << depth
+  require encoded.is_plain_stream_of(values), values.size <= 1 << 48, values.size <= 1 << depth
   require every value in values { estimate.fits(value, digits) }
   require ignored <= digits, tolerance >= (1 << ignored) - 1
 
@@ -284,20 +300,21 @@ internal proof fn cut_has_few_answers(
   claim 8 * (cut - header_size) - 7 <= walk.answer_limit(values, digits, depth, ignored)
 
   spec stream = encoded.bytes
-  if Header.parse(stream[..header_size]) is some(head) {
+  if encoded.header() is some(:plain(head)) {
     spec start = Walk.new(values.size, head.planes)
 
     // The stream has no spare plane, so it has no more than the values have digits.
     prove head.planes <= digits
     if cut > header_size {
       // One byte short of the cut, the walk is still in a plane that isn't ignored.
-      spec sent = walk_at(start, stream, cut - 1)
-      prove error_at(start, stream, cut - 1) == sent.error_bound()
-      walk.error_fits_planes(sent, ignored)
       walk.new_walk_took_none(values.size, head.planes, depth)
       prefix_takes_answers(start, stream, cut - 1, head.planes, depth)
-      spec answers = 8 * (cut - 1 - header_size)
-      walk.walk_is_short(sent, values, answers, head.planes, depth, ignored)
+      if walk_at(:plain(start), stream, cut - 1) is :plain(sent) {
+        prove error_at(:plain(start), stream, cut - 1) == sent.error_bound()
+        walk.error_fits_planes(sent, ignored)
+        spec answers = 8 * (cut - 1 - header_size)
+        walk.walk_is_short(sent, values, answers, head.planes, depth, ignored)
+      }
     }
   }
 }
