@@ -33,7 +33,8 @@ data Milestone { size: Size, error_bound: u64 }
 pub type Encoded { pub readonly bytes: List<u8>, milestones: List<Milestone> }
   claim every milestone in @milestones { milestone.size <= @bytes.size }
 
-// Encodes any array of Ints. What the claim means for a decoder is spelled out in proved.stet.
+// Encodes any array of Ints as a plain stream, in which zeros are cheap. What the claim means for a
+// decoder is spelled out in proved.stet.
 pub fn encode(values: [Int]) -> Encoded {
   claim result.is_plain_stream_of(values)
   claim terminates
@@ -42,6 +43,15 @@ pub fn encode(values: [Int]) -> Encoded {
     :plain(Header { planes: planes_needed(values), value_count: u64(values.size) }),
     values,
   )
+}
+
+// Encodes any array of Ints as a smooth stream, in which a baseline is free and close neighbors are
+// cheap.
+pub fn encode_smooth(values: [Int]) -> Encoded {
+  claim result.is_smooth_stream_of(values)
+  claim terminates
+
+  stream_with(:smooth(SmoothHeader.describing(values)), values)
 }
 
 fn stream_with(head: AnyHeader, values: [Int]) -> Encoded {

@@ -25,8 +25,17 @@ fn is_possible(value_count: u64, range: ValueRange) -> Bool {
 }
 
 pub fn SmoothHeader.describing(values: [Int]) -> SmoothHeader {
+  claim result.describes(values)
+
   range = ValueRange { low: values.min() else 0, high: values.max() else 0 }
   SmoothHeader { value_count: u64(values.size), range }
+}
+
+// Whether the count is these values', and the range runs from the lowest of them to the highest.
+pub spec fn SmoothHeader.describes(self, values: [Int]) -> Bool {
+  @value_count == values.size
+    and (every value in values { @range.low <= value <= @range.high })
+    and (values.is_empty() or (values.has(@range.low) and values.has(@range.high)))
 }
 
 pub fn SmoothHeader.bytes(self) -> List<u8> {

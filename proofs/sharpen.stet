@@ -90,6 +90,10 @@ pub spec fn Encoded.is_plain_stream_of(self, values: [Int]) -> Bool {
     and has_no_spare_plane(values, head.planes)
 }
 
+pub spec fn Encoded.is_smooth_stream_of(self, values: [Int]) -> Bool {
+  @is_stream_of(values) and @header() is some(:smooth(head)) and head.describes(values)
+}
+
 spec fn Decoder.after_byte(self, byte: u8) -> Decoder {
   opaque
 

@@ -1,0 +1,137 @@
+// The sizes and answers that smooth streams have to meet, through the public interface alone.
+import sharpen { Decoder, Encoded, Estimate, ValueRange, encode_smooth, smooth_header_size }
+
+const long = 262_144
+
+fn jitter(i: Int) -> Int { i * i % 1009 % 5 }
+
+fn decoded(bytes: [u8]) -> Decoder {
+  var decoder = Decoder.new(1_000_000)
+  decoder.push(bytes)
+  decoder
+}
+
+// Encodes the values, and checks that the complete stream gives them back.
+fn round_trip(values: [Int]) -> Encoded {
+  encoded = encode_smooth(values)
+  expect decoded(encoded.bytes).exact_values() == copy values
+  encoded
+}
+
+fn after_header(encoded: Encoded) -> Decoder { decoded(encoded.bytes[..smooth_header_size]) }
+
+test "the header gives the range, and nothing comes before it" {
+  expect smooth_header_size <= 32
+  encoded = round_trip([101_325, 101_300, 101_350, 101_310])
+  early = decoded(encoded.bytes[..smooth_header_size - 1])
+  expect early.size() is none and early.range() is none and early.estimates() is none
+
+  expect after_header(encoded).range() == ValueRange { low: 101_300, high: 101_350 }
+  expect after_header(encoded).estimates()
+    == List.filled(4, Estimate { value: 101_325, low: 101_300, high: 101_350 })
+  expect encoded.cut_for(25) == smooth_header_size
+  expect encoded.cut_for(24) > smooth_header_size
+}
+
+test "of two middles, the estimate is the one nearer to zero" {
+  negative = after_header(round_trip([-7, -2, -4]))
+  expect negative.estimates() == List.filled(3, Estimate { value: -4, low: -7, high: -2 })
+  expect negative.error_bound() == 3
+
+  (low, high) = (Int.min_value(), Int.max_value())
+  widest = after_header(round_trip([low, high, 0]))
+  expect widest.estimates() == List.filled(3, Estimate { value: 0, low, high })
+  expect widest.error_bound() == u64(1) << 63
+
+  lowest = after_header(round_trip([low, low + 1]))
+  expect lowest.estimate_at(0) == Estimate { value: low + 1, low, high: low + 1 }
+}
+
+test "equal values are just the header" {
+  bytes = round_trip(List.filled(long, 1000)).bytes
+  expect bytes.size == smooth_header_size
+
+  var decoder = decoded(bytes)
+  expect decoder.range() == ValueRange { low: 1000, high: 1000 }
+  expect decoder.push([0]) fails :bytes_after_end
+
+  var small = Decoder.new(long - 1)
+  expect small.push(bytes) fails :too_many_values(262_144)
+}
+
+test "the empty array is just the header, and has no range" {
+  bytes = round_trip([]).bytes
+  expect bytes.size == smooth_header_size
+  expect decoded(bytes).is_complete() and decoded(bytes).range() is none
+}
+
+fn pressure() -> List<Int> {
+  List.filled_by(long, i => 100_000 + (i / 6 % 6000 - 3000).abs() + jitter(i))
+}
+
+test "pressure" {
+  encoded = round_trip(pressure())
+  expect after_header(encoded).range() == ValueRange { low: 100_000, high: 103_004 }
+  expect encoded.cut_for(300) <= 3000
+  expect encoded.cut_for(30) <= 30_000
+  expect encoded.bytes.size <= 210_000
+}
+
+test "pressure on other baselines" {
+  values = pressure()
+  original = encode_smooth(values)
+  shift = each(i128(-101_500), i128(Int.max_value()) - 103_004, i128(Int.min_value()) - 100_000)
+  moved = round_trip(values.map(value => Int(value + shift)))
+  expect moved.bytes.size == original.bytes.size
+  expect moved.cut_for(1502) == smooth_header_size
+
+  for tolerance in [u64(0), 1, 30, 300, 1502] {
+    cut = original.cut_for(tolerance)
+    expect moved.cut_for(tolerance) == cut
+    before = decoded(original.bytes[..cut]).estimates() else panic("a cut has the header")
+    after = decoded(moved.bytes[..cut]).estimates() else panic("a cut has the header")
+    expect long.all_below(
+      i => after[i].low == before[i].low + shift and after[i].high == before[i].high + shift
+    )
+  }
+}
+
+test "terrain, row by row" {
+  encoded = round_trip(
+    List.filled_by(
+      long,
+      i => 800 + 4 * (i % 512 - 256).abs() + 2 * (i / 512 - 256).abs() + jitter(i),
+    )
+  )
+
+  expect encoded.cut_for(150) <= 25_000
+  expect encoded.bytes.size <= 300_000
+}
+
+test "timestamps" {
+  encoded = round_trip(List.filled_by(long, i => 1_800_000_000_000 + 20 * i + jitter(i)))
+  expect encoded.cut_for(5000) <= 8000
+  expect encoded.bytes.size <= 400_000
+}
+
+test "flat stretches" {
+  steps = List.filled_by(1_000_000, i => 5_000_000 + 777 * (7 * (i / 100_000) % 10))
+  expect round_trip(steps).bytes.size <= 1000
+
+  var spikes = List.filled(1_000_000, 0)
+  (spikes[123_456], spikes[777_777]) = (-30_000, 30_000)
+  expect round_trip(spikes).bytes.size <= 400
+}
+
+// Without the middle half, these would be split into single values in the first plane.
+test "close neighbors are cheap even at the very center of the range" {
+  var values = List.filled_by(long, i => jitter(i) - 2)
+  (values[1234], values[77_777]) = (-30_000, 30_000)
+  expect round_trip(values).cut_for(30) <= 400
+}
+
+test "noise" {
+  encoded = round_trip(List.filled_by(long, i => i.pow(3) % 65_521 - 32_760))
+  expect after_header(encoded).range() == ValueRange { low: -32_760, high: 32_760 }
+  expect encoded.bytes.size - smooth_header_size <= 589_824
+}
