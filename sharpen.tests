@@ -61,7 +61,8 @@ test "the complete stream restores the array" (values: List<Int>) {
 }
 
 test "the pieces that the bytes come in make no difference" (values: List<i16>, sizes: List<u8>) {
-  bytes = encode(values.map(value => Int(value))).bytes
+  array = values.map(value => Int(value))
+  bytes = each(encode(array), encode_smooth(array)).bytes
   var decoder = Decoder.new(values.size), at = 0
   for size in sizes {
     end = min(at + size % 16, bytes.size)
@@ -87,7 +88,7 @@ test "a stream of more than max_values is refused, with its number of values" {
 }
 
 // With no limit, a smaller count can still fill the memory, as a thorough run notes when it damages
-// this header. That's an open question in NOTES.md.
+// this header. That's why rule 6 in NOTES.md has the viewer choose a limit that it can hold.
 test "a header of more values than a list can hold is refused, even with no limit" {
   value_count = u64(each(Size.max_items() + 1, Size.largest()))
   var decoder = Decoder.new(Size.largest())
@@ -103,11 +104,14 @@ test "bytes after the end are refused, and the array is kept" {
 }
 
 test "a refusal comes with the piece that has the bad byte, wherever the bytes are split" {
-  stream = encode([7, -7]).bytes
+  (stream, smooth) = (encode([7, -7]).bytes, encode_smooth([7, -7]).bytes)
   (bytes, limit, bad_at, refusal) = each(
     (concat(["S2", stream[2..]]), 2, header_size - 1, Refusal.not_a_stream),
     (stream, 1, header_size - 1, Refusal.too_many_values(2)),
     (stream + [0, 0], 2, stream.size, Refusal.bytes_after_end),
+    (concat(["SM2", smooth[3..]]), 2, header_size - 1, Refusal.not_a_stream),
+    (smooth, 1, smooth_header_size - 1, Refusal.too_many_values(2)),
+    (smooth + [0, 0], 2, smooth.size, Refusal.bytes_after_end),
   )
 
   for split in 0..bytes.size {

@@ -1,9 +1,14 @@
-// Checks the rules in NOTES.md at every prefix of a stream, through the public interface alone.
+// Checks the rules in NOTES.md at every prefix of both kinds of stream, through the public
+// interface alone.
 import random
-import sharpen { Decoder, Estimate }
+import sharpen { Decoder, Encoded, Estimate, ValueRange }
 
 fn check_rules(values: [Int]) {
-  encoded = sharpen.encode(values)
+  check_stream(sharpen.encode(values), values)
+  check_stream(sharpen.encode_smooth(values), values)
+}
+
+fn check_stream(encoded: Encoded, values: [Int]) {
   var decoder = Decoder.new(values.size), previous = List<Estimate>(), previous_error: u64? = none
   for at, byte in encoded.bytes {
     decoder.push([byte])
@@ -88,4 +93,58 @@ test "bytes that no encoder wrote never widen an interval" (size: u8, planes: u8
     check_no_wider(before, after)
     expect decoder.error_bound() == worst_error(after)
   }
+}
+
+test "nor leave a smooth stream's range" (size: u8, a: Int, b: Int, body: List<u8>) {
+  range = ValueRange { low: min(a, b), high: max(a, b) }
+  values = List.filled(size, range.low) + [range.low, range.high]
+  var decoder = Decoder.new(values.size)
+  decoder.push(sharpen.encode_smooth(values).bytes[..sharpen.smooth_header_size])
+  for byte in body {
+    before = decoder.estimates() else panic("the header has arrived")
+    if decoder.is_complete() {
+      expect decoder.push([byte]) fails :bytes_after_end
+    } else {
+      decoder.push([byte])
+    }
+
+    after = decoder.estimates() else panic("the header has arrived")
+    check_no_wider(before, after)
+    expect decoder.error_bound() == worst_error(after)
+    expect decoder.range() == range
+    for one in after { expect range.low <= one.low and one.high <= range.high }
+  }
+}
+
+test "a baseline moves a smooth stream's intervals, and changes no cut" (
+  small: List<i16>,
+  shift: i32,
+) {
+  values = small.map(value => Int(value))
+  (encoded, moved) =
+    (sharpen.encode_smooth(values), sharpen.encode_smooth(values.map(value => value + shift)))
+  expect moved.bytes.size == encoded.bytes.size
+
+  var decoder = Decoder.new(values.size), of_moved = Decoder.new(values.size)
+  for at, byte in encoded.bytes {
+    decoder.push([byte])
+    of_moved.push([moved.bytes[at]])
+    expect of_moved.estimates()?.map(one => (one.low, one.high))
+      == decoder.estimates()?.map(one => (one.low + shift, one.high + shift))
+    if decoder.error_bound() is some(bound) {
+      expect moved.cut_for(bound) == encoded.cut_for(bound)
+    }
+  }
+}
+
+test "a smooth stream takes at most two bits more than the range's digits" (values: List<Int>) {
+  digits = u64(i128(values.max() else 0) - (values.min() else 0)).bit_width()
+  expect sharpen.encode_smooth(values).bytes.size
+    <= sharpen.smooth_header_size + (values.size * (digits + 2)).ceil_div(8)
+}
+
+test "and values that leap from end to end take all but two of those bits" {
+  values = List.filled_by(1000, i => i % 2 * 255)
+  expect sharpen.encode_smooth(values).bytes.size
+    == sharpen.smooth_header_size + (1000 * (8 + 2) - 2).ceil_div(8)
 }
