@@ -5,31 +5,49 @@
 must not panic
 
 import ./estimate { Digits }
-import ./sharpen { Decoder, Refusal, ValueRange }
+import ./sharpen { Decoder, Encoded, Refusal, ValueRange }
+
+pub table Kind | header_size: Size {
+  plain        | 11
+  smooth       | 27
+}
+
+fn encode_as(kind: Kind, values: [Int]) -> Encoded {
+  match kind {
+    :plain => sharpen.encode(values)
+    :smooth => sharpen.encode_smooth(values)
+  }
+}
 
 // Any prefix is accepted. If it has the header, each value is inside the interval that it's given.
-pub fn prefix_holds_every_value(values: [Int], max_values: Size, size: Size) -> Bool {
+pub fn prefix_holds_every_value(kind: Kind, values: [Int], max_values: Size, size: Size) -> Bool {
   require values.size <= max_values
   claim succeeds and result
 
-  encoded = sharpen.encode(values)
+  encoded = encode_as(kind, values)
   if size > encoded.bytes.size { return true }
   proof sharpen.prefix_holds_values(encoded, values, max_values, size)
   var decoder = Decoder.new(max_values)
   decoder.push(encoded.bytes[..size])
-  shown = decoder.estimates() else return size < sharpen.header_size
+  shown = decoder.estimates() else return size < kind.header_size
   shown.size == values.size
     and values.size.all_below(i => shown[i].low <= values[i] <= shown[i].high)
 }
 
-// An estimate is its interval's middle. Of two, it's the one nearer to zero, or the lower one for
-// the lowest Int once its sign has come.
-pub fn estimate_is_the_middle(values: [Int], max_values: Size, size: Size, index: Size) -> Bool {
+// An estimate is its interval's middle. Of two, it's the one nearer to zero, or in a plain stream
+// the lower one for the lowest Int once its sign has come.
+pub fn estimate_is_the_middle(
+  kind: Kind,
+  values: [Int],
+  max_values: Size,
+  size: Size,
+  index: Size,
+) -> Bool {
   require values.size <= max_values, index < values.size
   claim succeeds and result
 
-  encoded = sharpen.encode(values)
-  if not (sharpen.header_size <= size <= encoded.bytes.size) { return true }
+  encoded = encode_as(kind, values)
+  if not (kind.header_size <= size <= encoded.bytes.size) { return true }
   proof sharpen.prefix_holds_values(encoded, values, max_values, size)
   proof sharpen.prefix_gives_middles(encoded, values, max_values, size)
   var decoder = Decoder.new(max_values)
@@ -37,15 +55,16 @@ pub fn estimate_is_the_middle(values: [Int], max_values: Size, size: Size, index
   shown = decoder.estimate_at(index) else return false
   (below, above) = (i128(shown.value) - shown.low, i128(shown.high) - shown.value)
   if below == above { return true }
-  is_lower = shown.low > 0 or (values[index] == Int.min_value() and shown.high < 0)
+  is_plain_lowest = kind is :plain and values[index] == Int.min_value() and shown.high < 0
+  is_lower = i128(shown.low) + shown.high > 0 or is_plain_lowest
   if is_lower { above == below + 1 } else { below == above + 1 }
 }
 
-pub fn complete_stream_restores_the_array(values: [Int], max_values: Size) -> Bool {
+pub fn complete_stream_restores_the_array(kind: Kind, values: [Int], max_values: Size) -> Bool {
   require values.size <= max_values
   claim succeeds and result
 
-  encoded = sharpen.encode(values)
+  encoded = encode_as(kind, values)
   proof sharpen.prefix_holds_values(encoded, values, max_values, encoded.bytes.size)
   var decoder = Decoder.new(max_values)
   decoder.push(encoded.bytes)
@@ -53,11 +72,16 @@ pub fn complete_stream_restores_the_array(values: [Int], max_values: Size) -> Bo
 }
 
 // A decoder never says that it's done, or gives exact values, while bytes are still to come.
-pub fn only_the_whole_stream_is_complete(values: [Int], max_values: Size, size: Size) -> Bool {
+pub fn only_the_whole_stream_is_complete(
+  kind: Kind,
+  values: [Int],
+  max_values: Size,
+  size: Size,
+) -> Bool {
   require values.size <= max_values
   claim succeeds and result
 
-  encoded = sharpen.encode(values)
+  encoded = encode_as(kind, values)
   if size > encoded.bytes.size { return true }
   proof sharpen.prefix_holds_values(encoded, values, max_values, size)
   var decoder = Decoder.new(max_values)
@@ -67,11 +91,17 @@ pub fn only_the_whole_stream_is_complete(values: [Int], max_values: Size, size: 
 }
 
 // The suggested cut meets the tolerance, and no shorter prefix does.
-pub fn cut_is_the_shortest(values: [Int], max_values: Size, tolerance: u64, size: Size) -> Bool {
+pub fn cut_is_the_shortest(
+  kind: Kind,
+  values: [Int],
+  max_values: Size,
+  tolerance: u64,
+  size: Size,
+) -> Bool {
   require values.size <= max_values
   claim succeeds and result
 
-  encoded = sharpen.encode(values)
+  encoded = encode_as(kind, values)
   cut = encoded.cut_for(tolerance)
   if size > cut { return true }
   proof sharpen.cut_is_shortest(encoded, values, max_values, tolerance, size)
@@ -82,6 +112,7 @@ pub fn cut_is_the_shortest(values: [Int], max_values: Size, tolerance: u64, size
     and shown.all(
       one => i128(one.value) - one.low <= tolerance and i128(one.high) - one.value <= tolerance
     )
+  prove meets == decoder.meets(tolerance)
   meets == (size == cut)
 }
 

@@ -5,6 +5,7 @@ part of sharpen
 // The walk that a stream's first `size` bytes leave, if its header leaves `start`.
 spec fn walk_at(start: AnyWalk, stream: [u8], size: Int) -> AnyWalk {
   require size <= stream.size
+  claim result.header_size() == start.header_size()
 
   if size <= start.header_size() {
     start
@@ -232,13 +233,17 @@ pub proof fn prefix_holds_values(encoded: Encoded, values: [Int], max_values: Si
 }
 
 pub proof fn prefix_gives_middles(encoded: Encoded, values: [Int], max_values: Size, size: Int) {
-  require encoded.is_plain_stream_of(values),
-    values.size <= max_values,
-    0 <= size <= encoded.bytes.size
+  require encoded.is_stream_of(values), values.size <= max_values, 0 <= size <= encoded.bytes.size
 
   spec decoder = Decoder.new(max_values).after(encoded.bytes[..size])
   claim every index, value in values {
-    if decoder.estimate_at(index) is some(shown) { shown.is_middle_for(value) }
+    if decoder.estimate_at(index) is some(shown) {
+      if encoded.header_size() == header_size {
+        shown.is_middle_for(value)
+      } else {
+        shown.value == (shown.low + shown.high) / 2
+      }
+    }
   }
 
   decoder_keeps_step(encoded, values, max_values, size)

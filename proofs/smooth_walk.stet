@@ -65,11 +65,14 @@ pub spec fn SmoothWalk.bits_left(self) -> Int {
 pub spec fn SmoothWalk.after_byte(self, byte: u8) -> SmoothWalk {
   opaque
 
+  claim result.size() == @size() and result.range == @range
+
   @after_bits(byte, 8)
 }
 
 spec fn SmoothWalk.after_bits(self, byte: u8, count: Int) -> SmoothWalk {
   require 0 <= count <= 8
+  claim result.size() == @size() and result.range == @range
 
   if count == 0 {
     self
