@@ -107,6 +107,7 @@ pub fn AnyWalk.write_byte(edit self, values: [Int]) -> u8 {
   proved require @is_true_of(values)
   claim @is_true_of(values)
   claim self == (old self).after_byte(result)
+  claim (old self).would_write(result, values)
   claim (old self).is_complete() or @work_left() < (old self).work_left()
 
   match edit self {

@@ -170,6 +170,49 @@ pub proof fn zeros_are_just_a_header(values: [Int]) {
   stream_is_short(values, 0, 64)
 }
 
+// Adding the same number to every value changes neither a smooth stream's length nor any cut.
+pub proof fn baseline_changes_no_cut(values: [Int], moved: [Int], shift: Int, tolerance: u64) {
+  require moved.size == values.size, every i in 0..values.size { moved[i] == values[i] + shift }
+
+  claim if sharpen.encode_smooth(values) returns a and sharpen.encode_smooth(moved) returns b {
+    a.bytes.size == b.bytes.size and a.cut_for(tolerance) == b.cut_for(tolerance)
+  }
+
+  if sharpen.encode_smooth(values) returns a and sharpen.encode_smooth(moved) returns b {
+    spec shorter = min(a.cut_for(tolerance), b.cut_for(tolerance))
+    sharpen.cut_is_shortest(a, values, values.size, tolerance, shorter)
+    sharpen.cut_is_shortest(b, moved, values.size, tolerance, shorter)
+    sharpen.prefixes_are_shifted(a, b, values, moved, shift, values.size, shorter)
+  }
+}
+
+// And at every prefix that has the header, it moves each interval by just that number.
+pub fn baseline_moves_each_interval(
+  values: [Int],
+  moved: [Int],
+  shift: i128,
+  max_values: Size,
+  size: Size,
+  index: Size,
+) -> Bool {
+  require moved.size == values.size,
+    every i in 0..values.size { i128(moved[i]) - values[i] == shift }
+  require index < values.size <= max_values
+  claim succeeds and result
+
+  (a, b) = (sharpen.encode_smooth(values), sharpen.encode_smooth(moved))
+  if not (27 <= size <= a.bytes.size) { return true }
+  proof sharpen.prefixes_are_shifted(a, b, values, moved, shift, max_values, size)
+  proof sharpen.prefix_holds_values(a, values, max_values, size)
+  proof sharpen.prefix_holds_values(b, moved, max_values, size)
+  var of_a = Decoder.new(max_values), of_b = Decoder.new(max_values)
+  of_a.push(a.bytes[..size])
+  of_b.push(b.bytes[..size])
+  was = of_a.estimate_at(index) else return false
+  now = of_b.estimate_at(index) else return false
+  i128(now.low) - was.low == shift and i128(now.high) - was.high == shift
+}
+
 // The header decides whether any bytes are taken for a stream, and if not, which refusal they get.
 // It also decides the range, whatever follows. This reads the header for itself, so that it shares
 // no mistake with header.stet or smooth_header.stet.

@@ -8,7 +8,7 @@
 
 pub module
 
-part proofs/sharpen
+part proofs/sharpen, proofs/smooth_stream
 
 must not panic
 must terminate
@@ -17,6 +17,7 @@ import ./estimate { Digits, magnitude_of }
 import ./header { Header }
 import ./kinds { AnyHeader, AnyWalk, header_size_of }
 import ./smooth_header { SmoothHeader }
+import ./smooth_walk { SmoothWalk, is_shifted }
 import ./walk { ValueCount, Walk }
 
 pub type Estimate = estimate.Estimate
@@ -73,7 +74,7 @@ fn stream_with(head: AnyHeader, values: [Int]) -> Encoded {
         and not walk_at(start, bytes, size).is_complete()
     }
 
-    invariant are_milestones(milestones, start, bytes)
+    invariant are_milestones(milestones, start, bytes) and is_written_for(values, start, bytes)
 
     error_bound = sent.error_bound()
     spec were = milestones
@@ -84,6 +85,7 @@ fn stream_with(head: AnyHeader, values: [Int]) -> Encoded {
     spec earlier = bytes
     bytes.push(sent.write_byte(values))
     proof milestones_keep_up(were, milestones, start, earlier, bytes)
+    proof writing_keeps_up(values, start, earlier, bytes)
   }
 
   Encoded { bytes, milestones }

@@ -18,7 +18,7 @@
 // The middle half keeps close neighbors together when they're on both sides of an interval's
 // center. And as each half is inside its interval, no bits at all can lead outside the range.
 
-part proofs/smooth_walk
+part proofs/smooth_walk, proofs/baseline
 
 must not panic
 
@@ -112,20 +112,25 @@ pub fn SmoothWalk.write_byte(edit self, values: [Int]) -> u8 {
   proved require @is_true_of(values)
   claim @is_true_of(values)
   claim self == (old self).after_byte(result)
+  claim (old self).would_write(result, values)
   claim (old self).is_complete() or @bits_left() < (old self).bits_left()
 
   var byte = u8(0)
   for i in 0..8 {
     invariant self == (old self).after_bits(byte, i)
-    invariant @is_true_of(values)
+    invariant @is_true_of(values) and self == (old self).after_true_bits(values, i)
+    invariant every earlier in 0..i {
+      bit_of(byte, earlier) == (old self).after_true_bits(values, earlier).true_bit(values)
+    }
+
     invariant i == 0 or (old self).is_complete() or @bits_left() < (old self).bits_left()
     invariant every later in i..8 { not bit_of(byte, later) }
 
     if not @is_complete() {
       answer = @true_answer(values)
-      spec earlier = byte
+      spec before = byte
       byte |= u8(answer) << (7 - i)
-      proof later_bits_are_ignored(old self, earlier, byte, i)
+      proof later_bits_are_ignored(old self, before, byte, i)
       @learn(answer)
     }
   }

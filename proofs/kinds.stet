@@ -20,6 +20,11 @@ pub spec fn AnyWalk.is_true_of(self, values: [Int]) -> Bool {
   }
 }
 
+// No proof needs to know which byte a plain walk writes.
+pub spec fn AnyWalk.would_write(self, byte: u8, values: [Int]) -> Bool {
+  if self is :smooth(inner) { inner.would_write(byte, values) }
+}
+
 pub spec fn AnyWalk.work_left(self) -> (Int, Int, Int) {
   match self {
     :plain(inner) => inner.work_left()

@@ -62,6 +62,23 @@ proof fn milestones_keep_up(
   claim are_milestones(milestones, start, longer)
 }
 
+// Whether each byte after the header has the true answers for these values.
+spec fn is_written_for(values: [Int], start: AnyWalk, stream: [u8]) -> Bool {
+  opaque
+
+  every size in start.header_size()..stream.size {
+    walk_at(start, stream, size).would_write(stream[size], values)
+  }
+}
+
+proof fn writing_keeps_up(values: [Int], start: AnyWalk, stream: [u8], longer: [u8]) {
+  require stream.is_prefix_of(longer), longer.size == stream.size + 1
+  require is_written_for(values, start, stream)
+  require walk_at(start, stream, stream.size).would_write(longer[stream.size], values)
+
+  claim is_written_for(values, start, longer)
+}
+
 // Whether some value needs the highest of these planes.
 spec fn has_no_spare_plane(values: [Int], planes: Digits) -> Bool {
   planes == 0 or any value in values { not estimate.fits(value, planes - 1) }
@@ -78,6 +95,7 @@ pub spec fn Encoded.is_stream_of(self, values: [Int]) -> Bool {
   head = @header() else return false
   start = AnyWalk.new(head, values.size)
   are_milestones(@milestones, start, @bytes)
+    and is_written_for(values, start, @bytes)
     and head.value_count() == values.size
     and every size in start.header_size()..=@bytes.size {
       sent = walk_at(start, @bytes, size)

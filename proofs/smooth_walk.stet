@@ -92,3 +92,23 @@ proof fn later_bits_are_ignored(walk: SmoothWalk, a: u8, b: u8, count: Int) {
 
   claim walk.after_bits(a, count) == walk.after_bits(b, count)
 }
+
+// The next bit of these values' stream, where the padding is zeros.
+spec fn SmoothWalk.true_bit(self, values: [Int]) -> Bool {
+  values.size == @size() and not @is_complete() and @true_answer(values)
+}
+
+spec fn SmoothWalk.after_true_bits(self, values: [Int], count: Int) -> SmoothWalk {
+  if count <= 0 { return self }
+  before = @after_true_bits(values, count - 1)
+  before.after_bit(before.true_bit(values))
+}
+
+// Whether this is the next byte of these values' stream.
+pub spec fn SmoothWalk.would_write(self, byte: u8, values: [Int]) -> Bool {
+  opaque
+
+  every i in 0..8 {
+    bit_of(byte, i) == @after_true_bits(values, i).true_bit(values)
+  }
+}
