@@ -170,6 +170,57 @@ pub proof fn zeros_are_just_a_header(values: [Int]) {
   stream_is_short(values, 0, 64)
 }
 
+// A smooth stream gives the array's range from its header on, and with just the header, that's
+// every value's interval.
+pub fn range_comes_first(values: [Int], max_values: Size, size: Size, index: Size) -> Bool {
+  require values.size <= max_values
+  claim succeeds and result
+
+  encoded = sharpen.encode_smooth(values)
+  if not (27 <= size <= encoded.bytes.size) { return true }
+  proof sharpen.prefix_holds_values(encoded, values, max_values, size)
+  proof sharpen.header_gives_range(encoded, values, max_values, size)
+  var decoder = Decoder.new(max_values)
+  decoder.push(encoded.bytes[..size])
+  range = decoder.range() else return values.is_empty()
+  if values.min() != range.low or values.max() != range.high { return false }
+  if size > 27 or index >= values.size { return true }
+  decoder.estimate_at(index) is some(shown) and shown.low == range.low and shown.high == range.high
+}
+
+pub proof fn equal_values_are_just_a_header(values: [Int]) {
+  require every value in values { value == values[0] }
+
+  claim if sharpen.encode_smooth(values) returns encoded { encoded.bytes.size == 27 }
+}
+
+// However rough the values are, a smooth stream has at most two bits more for each than the
+// `digits` that any difference between them has. A cut saves a bit for each that its tolerance
+// ignores.
+pub proof fn smooth_stream_is_short(
+  values: [Int],
+  digits: Digits,
+  ignored: Digits,
+  tolerance: u64,
+) {
+  require every a in values {
+    every b in values { a - b < 1 << digits }
+  }
+
+  require ignored <= digits, tolerance >= (1 << ignored) - 1
+
+  claim if sharpen.encode_smooth(values) returns encoded {
+    encoded.bytes.size <= 27 + ((digits + 2) * values.size).ceil_div(8)
+      and encoded.cut_for(tolerance) <= 27 + ((digits + 2 - ignored) * values.size).ceil_div(8)
+  }
+
+  if sharpen.encode_smooth(values) returns encoded {
+    // The whole stream is the cut for a tolerance of 0, which ignores no digits.
+    sharpen.smooth_cut_has_few_bits(encoded, values, digits, 0, 0)
+    sharpen.smooth_cut_has_few_bits(encoded, values, digits, ignored, tolerance)
+  }
+}
+
 // Adding the same number to every value changes neither a smooth stream's length nor any cut.
 pub proof fn baseline_changes_no_cut(values: [Int], moved: [Int], shift: Int, tolerance: u64) {
   require moved.size == values.size, every i in 0..values.size { moved[i] == values[i] + shift }

@@ -22,7 +22,7 @@ part proofs/smooth_walk, proofs/baseline
 
 must not panic
 
-import ./estimate { Estimate, ValueRange }
+import ./estimate { Digits, Estimate, ValueRange }
 import ./walk { ValueCount, bit_of }
 
 type Half = lower | middle | upper

@@ -5,7 +5,7 @@ part of sharpen
 // The walk that a stream's first `size` bytes leave, if its header leaves `start`.
 spec fn walk_at(start: AnyWalk, stream: [u8], size: Int) -> AnyWalk {
   require size <= stream.size
-  claim result.header_size() == start.header_size()
+  claim result.header_size() == start.header_size() and result.range() == start.range()
 
   if size <= start.header_size() {
     start

@@ -83,3 +83,67 @@ pub spec fn Decoder.is_shift_of(self, other: Decoder, shift: Int) -> Bool {
     }
   }
 }
+
+proof fn prefix_uses_bits(start: SmoothWalk, stream: [u8], size: Int) {
+  require smooth_header_size <= size <= stream.size
+  require every shorter in smooth_header_size..=size {
+    not walk_at(:smooth(start), stream, shorter).is_complete()
+  }
+
+  claim walk_at(:smooth(start), stream, size) is :smooth(sent)
+    and sent.bits_left() <= start.bits_left() - 8 * (size - smooth_header_size)
+
+  if size > smooth_header_size {
+    prefix_uses_bits(start, stream, size - 1)
+    if walk_at(:smooth(start), stream, size - 1) is :smooth(before) {
+      smooth_walk.byte_uses_eight_bits(before, stream[size - 1])
+    }
+  }
+}
+
+internal proof fn smooth_cut_has_few_bits(
+  encoded: Encoded,
+  values: [Int],
+  digits: Digits,
+  ignored: Digits,
+  tolerance: u64,
+) {
+  require encoded.is_smooth_stream_of(values), values.size <= 1 << 48
+  require every a in values {
+    every b in values { a - b < 1 << digits }
+  }
+
+  require ignored <= digits, tolerance >= (1 << ignored) - 1
+
+  spec cut = encoded.cut_for(tolerance)
+  claim 8 * (cut - smooth_header_size) - 7 <= (digits + 2 - ignored) * values.size
+
+  if encoded.header() is some(:smooth(head)) and cut > smooth_header_size {
+    // One byte short of the cut, the walk is still in a plane that isn't ignored.
+    spec start = SmoothWalk.new(values.size, head.range)
+    smooth_walk.new_walk_has_few_bits(values.size, head.range, digits)
+    prefix_uses_bits(start, encoded.bytes, cut - 1)
+    if walk_at(:smooth(start), encoded.bytes, cut - 1) is :smooth(sent) {
+      prove error_at(:smooth(start), encoded.bytes, cut - 1) == sent.error_bound()
+      smooth_walk.error_leaves_planes(sent, ignored)
+    }
+  }
+}
+
+internal proof fn header_gives_range(encoded: Encoded, values: [Int], max_values: Size, size: Int) {
+  require encoded.is_smooth_stream_of(values), values.size <= min(max_values, 1 << 48)
+  require smooth_header_size <= size <= encoded.bytes.size
+
+  spec decoder = Decoder.new(max_values).after(encoded.bytes[..size])
+  claim (decoder.range() is none) == values.is_empty()
+  claim if decoder.range() is some(range) {
+    values.min() == range.low and values.max() == range.high and every index in 0..values.size {
+      if size == smooth_header_size {
+        decoder.estimate_at(index) is some(shown)
+          and (shown.low, shown.high) == (range.low, range.high)
+      }
+    }
+  }
+
+  decoder_keeps_step(encoded, values, max_values, size)
+}

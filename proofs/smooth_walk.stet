@@ -112,3 +112,32 @@ pub spec fn SmoothWalk.would_write(self, byte: u8, values: [Int]) -> Bool {
     bit_of(byte, i) == @after_true_bits(values, i).true_bit(values)
   }
 }
+
+proof fn bits_are_used_up(walk: SmoothWalk, byte: u8, count: Int) {
+  require 0 <= count <= 8
+
+  spec next = walk.after_bits(byte, count)
+  claim next.is_complete() or next.bits_left() <= walk.bits_left() - count
+
+  if count > 0 { bits_are_used_up(walk, byte, count - 1) }
+}
+
+pub proof fn byte_uses_eight_bits(walk: SmoothWalk, byte: u8) {
+  spec next = walk.after_byte(byte)
+  claim next.is_complete() or next.bits_left() <= walk.bits_left() - 8
+
+  bits_are_used_up(walk, byte, 8)
+}
+
+pub proof fn new_walk_has_few_bits(size: ValueCount, range: ValueRange, digits: Digits) {
+  require range.high - range.low < 1 << digits
+
+  claim SmoothWalk.new(size, range).bits_left() <= (digits + 2) * size
+}
+
+// With an error of 2^j or more, j whole planes are still to come after this one.
+pub proof fn error_leaves_planes(walk: SmoothWalk, planes: Digits) {
+  require walk.error_bound() >= 1 << planes
+
+  claim walk.bits_left() > planes * walk.size()
+}
