@@ -221,6 +221,28 @@ pub proof fn smooth_stream_is_short(
   }
 }
 
+// A stretch of equal values is cheap, whatever its value. A smooth stream grows with the number of
+// values that differ from the one before, and only with the logarithm of the array's size.
+pub proof fn stretches_are_cheap(values: [Int], digits: Digits, depth: Digits) {
+  require every a in values {
+    every b in values { a - b < 1 << digits }
+  }
+
+  require values.size <= 1 << depth
+
+  // Each change leaves up to `depth` more regions. One takes two bits a plane, and two to split
+  // off.
+  spec changes = range_list(1, values.size).count(i => values[i] != values[i - 1])
+  spec regions = 1 + changes * depth
+  claim if sharpen.encode_smooth(values) returns encoded {
+    encoded.bytes.size <= 27 + (2 * (digits + 1) * regions).ceil_div(8)
+  }
+
+  if sharpen.encode_smooth(values) returns encoded {
+    sharpen.few_changes_take_few_bits(encoded, values, digits, depth)
+  }
+}
+
 // Adding the same number to every value changes neither a smooth stream's length nor any cut.
 pub proof fn baseline_changes_no_cut(values: [Int], moved: [Int], shift: Int, tolerance: u64) {
   require moved.size == values.size, every i in 0..values.size { moved[i] == values[i] + shift }

@@ -18,7 +18,7 @@
 // The middle half keeps close neighbors together when they're on both sides of an interval's
 // center. And as each half is inside its interval, no bits at all can lead outside the range.
 
-part proofs/smooth_walk, proofs/baseline
+part proofs/smooth_walk, proofs/baseline, proofs/stretches
 
 must not panic
 

@@ -147,3 +147,55 @@ internal proof fn header_gives_range(encoded: Encoded, values: [Int], max_values
 
   decoder_keeps_step(encoded, values, max_values, size)
 }
+
+proof fn prefix_uses_region_bits(
+  start: SmoothWalk,
+  stream: [u8],
+  values: [Int],
+  regions: Int,
+  size: Int,
+) {
+  require smooth_header_size <= size <= stream.size, start.stays_within(regions, values)
+  require is_written_for(values, :smooth(start), stream)
+  require every shorter in smooth_header_size..=size {
+    sent = walk_at(:smooth(start), stream, shorter)
+    sent.is_true_of(values) and not sent.is_complete()
+  }
+
+  claim walk_at(:smooth(start), stream, size) is :smooth(sent)
+    and sent.stays_within(regions, values)
+    and sent.region_bits_left(regions)
+      <= start.region_bits_left(regions) - 8 * (size - smooth_header_size)
+
+  if size > smooth_header_size {
+    prefix_uses_region_bits(start, stream, values, regions, size - 1)
+    if walk_at(:smooth(start), stream, size - 1) is :smooth(before) {
+      smooth_walk.byte_uses_region_bits(before, stream[size - 1], values, regions)
+    }
+  }
+}
+
+internal proof fn few_changes_take_few_bits(
+  encoded: Encoded,
+  values: [Int],
+  digits: Digits,
+  depth: Digits,
+) {
+  require encoded.is_smooth_stream_of(values), values.size <= 1 << 48, values.size <= 1 << depth
+  require every a in values {
+    every b in values { a - b < 1 << digits }
+  }
+
+  spec regions = 1 + smooth_walk.count_changes(values, 0, values.size) * depth
+  claim 8 * (encoded.bytes.size - smooth_header_size) - 7 <= 2 * (digits + 1) * regions
+
+  spec last = encoded.bytes.size - 1
+  if encoded.header() is some(:smooth(head)) and last >= smooth_header_size {
+    spec start = SmoothWalk.new(values.size, head.range)
+    smooth_walk.new_walk_has_few_regions(values, head.range, digits, depth)
+    prefix_uses_region_bits(start, encoded.bytes, values, regions, last)
+    if walk_at(:smooth(start), encoded.bytes, last) is :smooth(sent) {
+      smooth_walk.region_bits_remain(sent, values, regions)
+    }
+  }
+}

@@ -52,13 +52,17 @@ spec fn SmoothWalk.has_narrowed(self, earlier: SmoothWalk, rise: u64) -> Bool {
     and @question == first_question(@end - @cursor)
 }
 
+// Whether one of a region's two bits has come.
+spec fn SmoothWalk.has_first_bit(self) -> Bool {
+  @end - @cursor > 1 and @question is not :misses_both_ends
+}
+
 // The most bits that can still come: one for each value in each plane, and two for each split.
 pub spec fn SmoothWalk.bits_left(self) -> Int {
   claim result >= 0
 
-  has_first_bit = @end - @cursor > 1 and @question is not :misses_both_ends
   if @is_complete() { return 0 }
-  @width.bit_width() * @size() - @cursor + 2 * @is_start.count(it => not it) - Int(has_first_bit)
+  @width.bit_width() * @size() - @cursor + 2 * @is_start.count(it => not it) - Int(@has_first_bit())
 }
 
 // The walk that reading a byte leaves.
