@@ -1,9 +1,10 @@
-// Times the package on large arrays of several kinds, and checks their sizes and what comes back.
+// Times both formats on large arrays of several kinds, and checks their sizes and what comes back.
 // Its one argument is the number of values, which is a million if it's left out.
 import random
 import sharpen { Decoder }
 
-type Kind = noise | wave | sparse | full_range
+type Kind = noise | wave | sparse | full_range | timestamps
+type Format = plain | smooth
 
 fn sample(kind: Kind, size: Size) -> List<Int> {
   var rng = random.new(1)
@@ -12,6 +13,7 @@ fn sample(kind: Kind, size: Size) -> List<Int> {
     :wave => (30_000.0 * (F64(i) / 5000.0).sin()).to_int_clamped(-30_000, 30_000) + rng.below(16)
     :sparse => if rng.below(1000) == 0 { rng.below(1 << 32) } else { 0 }
     :full_range => (rng.below(1 << 32) - (1 << 31)) * (1 << 32) + rng.below(1 << 32)
+    :timestamps => 1_800_000_000_000 + 20 * i + rng.below(5)
   })
 }
 
@@ -42,31 +44,59 @@ fn cost_of(region: [Int]) -> Cost {
 // A region takes one bit in each plane from when it's made until it has a 1, and then the rest.
 fn Cost.bits_from(self, planes: Int) -> Int { planes - @planes + Int(@planes > 0) + @bits }
 
-fn stream_size(values: [Int]) -> Int {
+fn plain_size(values: [Int]) -> Int {
   cost = cost_of(values)
   sharpen.header_size + cost.bits_from(cost.planes).ceil_div(8)
 }
 
+// Counts a region's bits in a smooth stream, from an interval that it has to the last plane.
+fn smooth_bits(region: [Int], low: i128, width: i128) -> Int {
+  if region.size == 1 { return u64(width).bit_width() }
+  (least, most) = (region.min() else 0, region.max() else 0)
+  var start = low, left = width, bits = 0
+  while left > 0 {
+    half = left / 2
+    starts = [start, start + left - half, start + (left - half) / 2]
+    bits += 2
+    start = starts.first_where(from => from <= least and most <= from + half) else {
+      (first, second) = (region[..region.size / 2], region[region.size / 2..])
+
+      // allow(may-not-terminate): each call halves the region.
+      return bits + smooth_bits(first, start, left) + smooth_bits(second, start, left)
+    }
+
+    left = half
+  }
+
+  bits
+}
+
+fn smooth_size(values: [Int]) -> Int {
+  (low, high) = (values.min() else 0, values.max() else 0)
+  sharpen.smooth_header_size + smooth_bits(values, low, i128(high) - low).ceil_div(8)
+}
+
 // Asks for the error bound after every byte, as a viewer on a slow link might. The deadline is over
 // a hundred times what that takes, and far less than if each call passed over the array.
-fn check_bytes_are_cheap(kind: Kind, stream: [u8], size: Size) {
+fn check_bytes_are_cheap(name: Str, stream: [u8], size: Size) {
   deadline = Clock.monotonic() + 10s + 50us * size
   var decoder = Decoder.new(size), previous = u64.max_value()
   for at, byte in stream {
     decoder.push([byte])
     bound = decoder.error_bound() else continue
-    if bound > previous { panic("the {kind} stream's error bound rose at byte {at}") }
+    if bound > previous { panic("the {name} stream's error bound rose at byte {at}") }
     previous = bound
     if at % 1024 == 0 and Clock.monotonic() > deadline {
-      panic("the {kind} stream is too slow when it comes a byte at a time")
+      panic("the {name} stream is too slow when it comes a byte at a time")
     }
   }
 }
 
-fn measure(kind: Kind, size: Size) {
+fn measure(kind: Kind, format: Format, size: Size) {
+  name = "{format} {kind}"
   values = sample(kind, size)
   started = Clock.monotonic()
-  encoded = sharpen.encode(values)
+  encoded = if format is :plain { sharpen.encode(values) } else { sharpen.encode_smooth(values) }
   encoded_at = Clock.monotonic()
 
   // The first part is the cut for a tolerance, and the second is the rest.
@@ -87,14 +117,14 @@ fn measure(kind: Kind, size: Size) {
   decoded_at = Clock.monotonic()
   if decoder.exact_values() != values { panic("the array wasn't restored") }
 
-  expected = stream_size(values)
+  expected = if format is :plain { plain_size(values) } else { smooth_size(values) }
   if encoded.bytes.size != expected {
-    panic("the {kind} stream has {encoded.bytes.size} bytes, and the format gives {expected}")
+    panic("the {name} stream has {encoded.bytes.size} bytes, and the format gives {expected}")
   }
 
-  check_bytes_are_cheap(kind, encoded.bytes, size)
+  check_bytes_are_cheap(name, encoded.bytes, size)
   Console.print(
-    "{kind}: {encoded.bytes.size.with_commas()} bytes, {cut.with_commas()} to be within {tolerance}, "
+    "{name}: {encoded.bytes.size.with_commas()} bytes, {cut.with_commas()} to be within {tolerance}, "
       + "encoded in {(encoded_at - started).ms()} ms, decoded in {(decoded_at - encoded_at).ms()} ms"
   )
 }
@@ -109,6 +139,9 @@ fn main() -> u8 {
     }
   }
 
-  for kind in Kind.all { measure(kind, size) }
+  for kind in Kind.all {
+    for format in Format.all { measure(kind, format, size) }
+  }
+
   0
 }
