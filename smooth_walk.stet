@@ -100,7 +100,6 @@ pub fn SmoothWalk.read_byte(edit self, byte: u8) {
   for i in 0..8 {
     // write_byte's loop keeps the same invariant, which is why the two sides stay in step.
     invariant self == (old self).after_bits(byte, i)
-    invariant @extends(old self)
 
     if not @is_complete() { @learn(bit_of(byte, i)) }
   }

@@ -19,12 +19,6 @@ proof fn bit_keeps_shift(a: SmoothWalk, b: SmoothWalk, shift: Int, bit: Bool) {
   claim b.after_bit(bit).is_shift_of(a.after_bit(bit), shift)
 }
 
-proof fn true_bits_agree(a: SmoothWalk, b: SmoothWalk, values: [Int], moved: [Int], shift: Int) {
-  require b.is_shift_of(a, shift), is_shifted(moved, values, shift)
-
-  claim b.true_bit(moved) == a.true_bit(values)
-}
-
 proof fn true_bits_keep_shift(
   a: SmoothWalk,
   b: SmoothWalk,
@@ -43,8 +37,6 @@ proof fn true_bits_keep_shift(
     spec before = a.after_true_bits(values, count - 1)
     bit_keeps_shift(before, b.after_true_bits(moved, count - 1), shift, before.true_bit(values))
   }
-
-  true_bits_agree(next_a, next_b, values, moved, shift)
 }
 
 proof fn byte_has_true_bits(walk: SmoothWalk, byte: u8, values: [Int], count: Int) {
@@ -70,6 +62,5 @@ pub proof fn byte_keeps_shift(
   claim b.after_byte(byte_b).is_shift_of(a.after_byte(byte_a), shift)
 
   byte_has_true_bits(a, byte_a, values, 8)
-  byte_has_true_bits(b, byte_b, moved, 8)
   true_bits_keep_shift(a, b, values, moved, shift, 8)
 }

@@ -33,7 +33,6 @@ proof fn walks_stay_shifted(
     walks_stay_shifted(a, b, values, moved, shift, size - 1)
     if a.smooth_walk_at(values.size, size - 1) is some(was_a)
         and b.smooth_walk_at(values.size, size - 1) is some(was_b) {
-      prove size <= b.bytes.size
       smooth_walk.byte_keeps_shift(
         was_a,
         was_b,

@@ -82,13 +82,6 @@ proof fn split_is_used_up(values: [Int], is_start: [Bool], cursor: Int, end: Int
 
   if start < is_start.size {
     split_is_used_up(values, is_start, cursor, end, next_start(is_start, start))
-    if start == cursor {
-      prove next_start(split, cursor) == middle and next_start(split, middle) == end
-      prove splits_to_come(values, split, middle)
-        == splits_needed(values, middle, end) + splits_to_come(values, split, end)
-    } else {
-      prove next_start(split, start) == next_start(is_start, start)
-    }
   }
 }
 
@@ -148,7 +141,6 @@ proof fn true_bit_keeps_regions_few(walk: SmoothWalk, values: [Int], regions: In
     prove walk.is_all_in(:lower, values) or walk.is_all_in(:upper, values)
   } else if walk.question is :misses_middle_half and walk.true_bit(values) {
     split_is_used_up(values, walk.is_start, walk.cursor, walk.end, 0)
-    prove next.is_start == walk.is_start.with_item_at((walk.cursor + walk.end) / 2, true)
   }
 }
 
@@ -156,9 +148,6 @@ pub proof fn region_bits_remain(walk: SmoothWalk, values: [Int], regions: Int) {
   require not walk.is_complete(), walk.stays_within(regions, values)
 
   claim walk.region_bits_left(regions) > 0
-
-  prove count_splits(walk.is_start[..walk.cursor + 1]) <= count_splits(walk.is_start)
-  prove walk.width.bit_width() * regions >= regions
 }
 
 proof fn bit_uses_region_bit(walk: SmoothWalk, bit: Bool, values: [Int], regions: Int) {
@@ -170,7 +159,6 @@ proof fn bit_uses_region_bit(walk: SmoothWalk, bit: Bool, values: [Int], regions
   spec passed = count_splits(walk.is_start[..walk.cursor + 1])
   spec next_passed = count_splits(next.is_start[..next.cursor + 1])
   if next.width != walk.width {
-    prove passed <= count_splits(walk.is_start)
     prove next.width.bit_width() * regions == walk.width.bit_width() * regions - regions
   } else if next.cursor != walk.cursor {
     prove count_splits(walk.is_start[walk.cursor + 1..walk.end + 1]) > 0
