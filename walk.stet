@@ -13,7 +13,7 @@ part proofs/walk, proofs/regions, proofs/length
 
 must not panic
 
-import ./estimate { Digits, Estimate, Leading, Plane, ends_in_zeros, has_one, with_digit }
+import ./estimate { Digits, Estimate, Leading, Plane, all_ones, ends_in_zeros, has_one, with_digit }
 
 // A number of values that a list can hold. Asking for a longer list stops the program as out of
 // memory, which no claim would notice, so it takes a type to rule that out.
@@ -82,7 +82,7 @@ pub fn Walk.estimate_at(self, index: Size) -> Estimate {
 // Returns the largest error bound of any estimate.
 pub fn Walk.error_bound(self) -> u64 {
   claim every index in 0..@size() { @estimate_at(index).error_bound() <= result } by {
-    // No estimate is worse than the one that the body picks.
+    // No estimate is worse than the one at the cursor, or a later one that hasn't had a 1.
     estimate.compare_errors(@leading(index), @leading(max(@cursor, @zeros_end - 1)))
   }
 
@@ -93,7 +93,11 @@ pub fn Walk.error_bound(self) -> u64 {
 
   // The values from the cursor on are a plane behind. Of those, one that hasn't had a 1 has the
   // widest interval, since it could have either sign.
-  @estimate_at(max(@cursor, @zeros_end - 1)).error_bound()
+  if @zeros_end > @cursor and @planes_left < 64 {
+    all_ones(@planes_left)
+  } else {
+    u64(1) << (@planes_left - 1)
+  }
 }
 
 // Takes eight answers, from the highest bit down. Any after the last question are padding.
