@@ -31,37 +31,72 @@ demo/main.stet draws a signal of 72,000 values as it sharpens. Build it with `st
 
 | Call | What it does |
 |-|-|
-| `encode(values)` | Encodes any array of Ints. The result's `bytes` are the stream. |
+| `encode(values)`, `encode_smooth(values)` | Encode any array of Ints, as a plain stream or a smooth one. The result's `bytes` are the stream. |
 | `encoded.cut_for(tolerance)` | Returns the size of the shortest prefix whose estimates are all within the tolerance of both ends of their intervals. |
-| `Decoder.new(max_values)` | Makes a decoder for one stream. It takes 10 bytes of memory for each value, and the list from `estimates()` takes 24 more, or 8 from `exact_values()`. A header alone can ask for all of that, so choose a limit that you can afford. |
+| `Decoder.new(max_values)` | Makes a decoder for one stream, of either kind. A header alone can ask for the memory for `max_values` values, so choose a limit that your machine can hold. |
 | `decoder.push(bytes)` | Takes the next bytes. It fails with `:not_a_stream`, `:too_many_values` or `:bytes_after_end`. |
 | `decoder.estimate_at(index)`, `estimates()` | Return one estimate or all of them. Each has a `value`, a `low`, a `high` and an `error_bound()`. |
 | `decoder.error_bound()` | Returns the largest error bound of any estimate, in constant time. |
 | `decoder.size()` | Returns the number of values. |
+| `decoder.range()` | Returns the array's lowest and highest values, as `low` and `high`, to fix an axis or a color scale. It's none for a plain stream or an empty array. |
 | `decoder.is_complete()`, `exact_values()` | Say whether the whole stream has come, and return the array if it has. |
 
-The decoder's size, estimates and error bound are none until the header has arrived, which is the first 11 bytes (`header_size`). Tolerances and error bounds are u64s, since a bound can be 2^63.
+The decoder's size, range, estimates and error bound are none until the header has arrived. That's the first 11 bytes of a plain stream (`header_size`), or 27 of a smooth one (`smooth_header_size`). Tolerances and error bounds are u64s, since a bound can be 2^63.
+
+## Plain or smooth?
+Choose a **smooth** stream if the values sit on a baseline, or change little from one to the next, or if the viewer needs their range first. Choose a **plain** one if they're mostly zero, or are noise around zero, or if the viewer was built before smooth streams, and would refuse one as `:not_a_stream`. The sender alone chooses, and the viewer's calls are the same.
+
+These sizes are in bytes. The arrays are those of tests/smooth_cases.tests, and have 262,144 values unless it says otherwise.
+
+| Array | Tolerance | Plain cut | Smooth cut | Plain whole | Smooth whole |
+|-|-:|-:|-:|-:|-:|
+| Pressure, from 100,000 to 103,004 | 300 | 327,691 | 175 | 622,603 | 168,787 |
+| The same | 30 | 458,763 | 1,487 | 622,603 | 168,787 |
+| Terrain, row by row | 150 | 165,221 | 7,240 | 427,365 | 262,516 |
+| Timestamps, about 20 apart | 5,000 | 983,051 | 811 | 1,409,035 | 328,534 |
+| A million values in ten flat stretches | 1,000 | 1,875,011 | 119 | 3,125,011 | 493 |
+| Two spikes among a million zeros | 1,000 | 44 | 76 | 89 | 180 |
+| 16-bit noise around zero | 1,000 | 248,127 | 257,484 | 543,594 | 585,929 |
+
+| Cost | Plain | Smooth |
+|-|-:|-:|
+| The decoder's memory for each value, from the header on | 10 bytes | 9 bytes |
+| The encoder's, besides the array and the stream | 10 bytes | 9 bytes |
+| Encoding ten million 16-bit values, on one core | about 1 s | about 2 s |
+| Encoding ten million rough 64-bit values | 2 to 5 s | 6 to 9 s |
+
+With either kind, the list from `estimates()` takes 24 more bytes for each value, and that from `exact_values()` takes 8. Decoding is quicker than encoding. test/large.stet times both when it's built and given the number of values.
 
 ## How it works
-The stream has one bit plane after another: the same binary digit of every value's magnitude, from the highest digit down. One bit dismisses a whole region that's still zero, and a value's sign follows its first 1. header.stet and walk.stet describe the format.
+A plain stream has one bit plane after another: the same binary digit of every value's magnitude, from the highest digit down. One bit dismisses a whole region that's still zero, and a value's sign follows its first 1. header.stet and walk.stet describe the format.
 
-Only zeros are cheap, so subtract any large baseline first. There's no checksum: the guarantees are for bytes that arrive unchanged and in order.
+A smooth stream starts every interval as the array's range, and each plane halves them all. Two bits move a whole region of neighbors to the lower, upper or middle half of their interval, or split the region if none of those holds them all. A value that's on its own takes one bit. smooth_header.stet and smooth_walk.stet describe the format.
 
-Ten million 16-bit values take about a second to encode on one core, and 64-bit ones two to five. Decoding is quicker. test/large.stet times that when it's built and given the number of values.
+There's no checksum: the link has to deliver the bytes unchanged and in order.
 
 ## What's proved
 For every array of Ints, and any decoder whose `max_values` allows it (proved.stet):
-- Every prefix of the stream is accepted. If it has the header, every true value lies inside its interval.
-- An estimate with two middle values to choose from is the one nearer to zero, or the lower one for the lowest Int once its sign has come.
+- Every prefix of either kind of stream is accepted. If it has the header, every true value lies inside its interval.
+- An estimate with two middle values to choose from is the one nearer to zero. In a plain stream, it's the lower one for the lowest Int once its sign has come.
 - The complete stream restores the array exactly, and no shorter prefix counts as complete.
 - The suggested cut meets the tolerance, and no shorter prefix does.
+
+For its plain stream:
 - The stream is short. Say that the array has n values, that k of them aren't zero, and that no magnitude has over d binary digits. With r = min(n, 1 + k⌈log₂ n⌉), which allows for the regions, what follows the header is at most dr + r − 1 + k bits, rounded up to a byte. That's never over d + 2 bits for each value. An array of zeros is just the header, and one 16-bit value among a million zeros takes at most 56 bytes in all.
 - The rough version comes early. The cut for a tolerance of 2^j − 1 or more has that same limit, with the last j digits of every magnitude left off. So a million 16-bit values are right to within 4095 after at most 6 bits each.
+
+For its smooth stream, where the array has n values, and the highest less the lowest has d binary digits:
+- From the header on, `range()` runs from the lowest value to the highest, or is none for an empty array. With just the header, that's every value's interval.
+- An array that's empty, or whose values are all equal, is just the header.
+- Adding the same number to every value moves each interval by that number at every prefix, and changes neither the stream's length nor any cut.
+- What follows the header is at most d + 2 bits for each value, rounded up to a byte. The cut for a tolerance of 2^j − 1 or more has at most d + 2 − j, for any j up to d.
+- Stretches of equal values are cheap. If k values differ from the one before them, what follows the header is at most 2(d + 1)(1 + k⌈log₂ n⌉) bits, rounded up to a byte. So a million 16-bit values in ten stretches take at most 797 bytes in all.
 
 For any bytes at all, even damaged ones:
 - More bytes never move either end of an interval outward.
 - Splitting the bytes into pieces doesn't change the decoder that they leave, whether they're refused, or the first refusal that they get.
-- Bytes get `:not_a_stream` just when the first 11 aren't a header, and `:too_many_values`, with the header's number, just when that's over `max_values` or over 2^48, the longest that a list can be.
+- No interval reaches outside `range()`, which is the header's, whatever follows it.
+- Bytes get `:not_a_stream` just when they don't begin with a header, which is judged at byte 27 if they begin with "SM1", and otherwise at byte 11. A smooth header with a range that no array of its size has isn't one. They get `:too_many_values`, with the header's number, just when that's over `max_values` or over 2^48, the longest that a list can be.
 - After a header that's accepted, a byte is refused only if the stream is already complete, and then always, with `:bytes_after_end`.
 - A refused byte changes nothing that the decoder shows, and every later byte gets the same refusal.
 - Each estimate is a middle value of its interval.
@@ -71,14 +106,17 @@ For any bytes at all, even damaged ones:
 Every call is also proved to finish, and never to panic unless memory runs out, so no rule rests on a check at run time.
 
 ## Where the proofs stop
-- They don't cover running out of memory. If `max_values` is more than the machine can hold, 11 hostile or damaged bytes can end the program.
+- They don't cover running out of memory. If `max_values` is more than the machine can hold, a hostile or damaged header can end the program.
 - A damaged stream may well be accepted, and its intervals then needn't hold the true values. It can even count as complete, with `exact_values()` that are wrong.
 - The limits on size go by whole planes. Which values sharpen first within a plane follows from the format, which is only tested.
-- Nothing is proved about speed or memory. The times above, and the memory for each value, were measured by hand.
+- Slowly changing data is only proved to cost no more than rough data. That it gets a good picture early is only tested.
+- Nothing is proved about speed or memory. The tables above were measured by hand.
 
 ## What's only tested
-- That the bytes are in the format described. The encoder is compared with a plain one, and with streams worked by hand. For arrays of a million values, test/large.stet checks each stream's exact size against a separate count.
-- That each interval shows every digit that has come. At every prefix, the intervals are compared with those that the plain encoder's bits allow.
+- That the bytes are in the formats described. Each encoder is compared with a slow, simple one, and with streams worked by hand. For arrays of a million values, test/large.stet checks each stream's exact size against a separate count.
+- That each interval shows all that has come. At every prefix, the intervals are compared with those that the simple encoder's bits allow.
+- That the smooth streams of pressure, terrain and timestamps stay under set sizes (tests/smooth_cases.tests).
+- That a smooth header doesn't read as a plain one, which is why an older viewer refuses it.
 - That the bits which pad the last byte are zeros, and are ignored when they're read.
-- That `error_bound()` and a small push stay cheap in a large array. test/large.stet calls both for every byte, against a loose deadline.
+- That `error_bound()` and a small push stay cheap in a large array. test/large.stet calls both for every byte, against a loose deadline. In a smooth stream that's an average, since a byte that moves a long region passes over its values.
 - The wording of each refusal's message.
