@@ -34,7 +34,7 @@ pub type SmoothWalk {
   pub readonly range: ValueRange,
   // The low end of each value's interval.
   lows: List<Int>,
-  // Whether a region starts at each index. The first one does without saying.
+  // Whether a split has started a region at each index, so the first is always false.
   is_start: List<Bool>,
   // The width of the intervals from the cursor on. Those before it have been halved already.
   width: u64,
@@ -168,7 +168,7 @@ inline fn SmoothWalk.misses(self, half: Half, values: [Int]) -> Bool {
 
   (rise, width) = (@rise(half), @width / 2)
 
-  // Most regions of a rough array have one value, and are several times as quick without a loop.
+  // Most regions of a rough array have one value, and are about twice as quick without a loop.
   if @end == @cursor + 1 {
     return is_outside(values[@cursor], above(@lows[@cursor], rise), width)
   }
