@@ -1,7 +1,12 @@
 # Notes
 
 ## Open questions about the spec
-None.
+- **Is it all right that the last packet's spare room holds more of the stream?** The ticket "Send it
+  in whole packets" fills it with zeros. But the viewer can't tell zeros before the stream's end from
+  the stream itself, so they would break rule 1. With a tolerance of 100 and packets of 8, the plain
+  stream of [0, 0, 0, 0, 900, −1250, 37, 0] would show −1250 as between −1219 and −1216. So rule 1 is
+  kept, and rule 15 says what's sent. The number of packets is the ticket's, and so are the bytes in
+  all of its cases. Zeros straight after a cut would need a format that tells the viewer where it is.
 
 ## Rules that must always hold
 These hold for both kinds of stream, plain and smooth, unless they name one.
@@ -26,6 +31,12 @@ These hold for both kinds of stream, plain and smooth, unless they name one.
     its value.
 13. If my highest value less my lowest has d binary digits, a smooth stream has at most d + 2 bits
     for each value after its header, rounded up to a byte.
+14. For a packet size from 1 to 65,535, I'm given a whole number of packets that hold the cut, and one
+    packet fewer couldn't hold it. Any other size gets no answer.
+15. The packets carry the stream for as far as they reach, even past the cut, and have zeros as filler
+    only after its end. So rule 1 holds after every packet.
+16. Zeros after the end of a complete stream, however many, never change what the viewer shows. They're
+    accepted, unless some other byte has come after the end.
 
 ## Other rules that a user would notice
 - A tolerance is the furthest that any one estimate may be from either end of its interval.
@@ -39,6 +50,7 @@ These hold for both kinds of stream, plain and smooth, unless they name one.
   as not a stream, even if it has too many values as well.
 - Bytes that begin like a smooth header are judged when all of that header has come. Any others are
   judged at the size of a plain header, which is also where an older viewer refuses a smooth stream.
+- Any byte but a zero after the end of a complete stream is refused as coming after the end.
 - A failed push keeps all that came before the byte that was refused, and every later byte is
-  refused too, for the same reason. A push of no bytes always succeeds.
+  refused too, even a zero, for the same reason. A push of no bytes always succeeds.
 - The bits that pad the last byte are written as zeros, and are ignored when they're read.
