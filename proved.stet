@@ -322,14 +322,16 @@ pub fn header_gets_the_right_answer(bytes: [u8], max_values: Size) -> Bool {
     and (refusal is none or refusal is some(:bytes_after_end))
 }
 
-// Once a header is accepted, a byte is refused just when the stream was complete without it.
-pub fn only_bytes_after_the_end_are_refused(decoder: Decoder, byte: u8) -> Bool {
+// Once a header is accepted, the first byte to be refused is just the first that comes after the
+// end and isn't a zero.
+pub fn only_bytes_after_the_end_are_refused(earlier: [u8], max_values: Size, byte: u8) -> Bool {
   claim result
 
-  if decoder.size() is none { return true }
-  var next = decoder
-  refusal = refusal_of(edit next, [byte])
-  if decoder.is_complete() { refusal is some(:bytes_after_end) } else { refusal is none }
+  var decoder = Decoder.new(max_values)
+  if refusal_of(edit decoder, earlier) is not none or decoder.size() is none { return true }
+  is_stray = decoder.is_complete() and byte != 0
+  refusal = refusal_of(edit decoder, [byte])
+  if is_stray { refusal is some(:bytes_after_end) } else { refusal is none }
 }
 
 // Any bytes leave a decoder the same whether they come in two pieces or one, even if it refuses

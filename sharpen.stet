@@ -27,6 +27,9 @@ pub type ValueRange = estimate.ValueRange
 pub const header_size = header.header_size
 pub const smooth_header_size = smooth_header.smooth_header_size
 
+// The byte that may follow a complete stream, any number of times.
+const filler: u8 = 0
+
 // The shortest prefix that has this error bound.
 data Milestone { size: Size, error_bound: u64 }
 
@@ -134,7 +137,13 @@ Refusal is Shown {
 type Stage = in_header(List<u8>) | refused(Refusal) | in_planes(AnyWalk)
 
 // Receives one stream. It has no estimates until the header has arrived.
-pub type Decoder { max_values: Size, stage: Stage }
+pub type Decoder {
+  max_values: Size,
+  stage: Stage,
+  // Whether a byte other than filler has come after the end. The stage still has the array.
+  is_overrun: Bool = false,
+}
+  claim if @is_overrun { @stage is :in_planes(received) and received.is_complete() }
   claim if @stage is :in_header(start) { start.size < header_size_of(start) }
   // It never holds more values than its user allowed.
   claim if @stage is :in_planes(received) { received.size() <= @max_values }
@@ -143,8 +152,9 @@ pub type Decoder { max_values: Size, stage: Stage }
 // for each, or 34 with the list from estimates(). So it refuses a stream of more than max_values.
 pub fn Decoder.new(max_values: Size) -> Decoder { Decoder { max_values, stage: :in_header([]) } }
 
-// Takes the stream's next bytes, in pieces of any size. A failure keeps all that came before the
-// byte that was refused, and every later byte is refused too.
+// Takes the stream's next bytes, in pieces of any size. Zeros after its end are filler, and change
+// nothing. A failure keeps all that came before the byte that was refused, and every later byte is
+// refused too.
 pub fn Decoder.push(edit self, bytes: [u8]) fails Refusal {
   claim @is_no_wider_than(old self)
   claim terminates
@@ -184,8 +194,12 @@ fn Decoder.push_byte(edit self, byte: u8) fails Refusal {
     }
     :refused(_) => {}
     :in_planes(received) => {
-      if received.is_complete() { fail :bytes_after_end }
-      received.read_byte(byte)
+      if not received.is_complete() {
+        received.read_byte(byte)
+      } else if byte != filler or @is_overrun {
+        @is_overrun = true
+        fail :bytes_after_end
+      }
     }
   }
 

@@ -96,9 +96,31 @@ test "a header of more values than a list can hold is refused, even with no limi
   expect decoder.size() is none
 }
 
-test "bytes after the end are refused, and the array is kept" {
+test "zeros after the end are filler, in the stream's last piece or in later ones" (
+  values: List<Int>,
+  zeros: u8,
+) {
+  stream = each(encode(values), encode_smooth(values)).bytes
+  var decoder = decoded(stream + List.filled(zeros, u8(0)))
+  expect decoder == decoded(stream)
+  decoder.push(List.filled(zeros, u8(0)))
+  expect decoder == decoded(stream)
+}
+
+test "after filler, any other byte is refused, and then so is a zero" {
+  values = [0, 0, 0, 0, 900, -1250, 37, 0]
+  var decoder = decoded(encode(values).bytes)
+  decoder.push([0, 0])
+  decoder.push([0])
+  expect decoder.push([0, 7, 0]) fails :bytes_after_end
+  expect decoder.push([0]) fails :bytes_after_end
+  expect decoder.push([]) succeeds
+  expect decoder.is_complete() and decoder.exact_values() == copy values
+}
+
+test "other bytes after the end are refused, and the array is kept" {
   var decoder = Decoder.new(2)
-  expect decoder.push(encode([7, -7]).bytes + [0]) fails :bytes_after_end
+  expect decoder.push(encode([7, -7]).bytes + [u8(each(1..=255))]) fails :bytes_after_end
   expect decoder.push([0]) fails :bytes_after_end
   expect decoder.exact_values() == [7, -7]
 }
@@ -108,10 +130,12 @@ test "a refusal comes with the piece that has the bad byte, wherever the bytes a
   (bytes, limit, bad_at, refusal) = each(
     (concat(["S2", stream[2..]]), 2, header_size - 1, Refusal.not_a_stream),
     (stream, 1, header_size - 1, Refusal.too_many_values(2)),
-    (stream + [0, 0], 2, stream.size, Refusal.bytes_after_end),
+    (stream + [1, 0], 2, stream.size, Refusal.bytes_after_end),
+    (stream + [0, 0, 1, 0], 2, stream.size + 2, Refusal.bytes_after_end),
     (concat(["SM2", smooth[3..]]), 2, header_size - 1, Refusal.not_a_stream),
     (smooth, 1, smooth_header_size - 1, Refusal.too_many_values(2)),
-    (smooth + [0, 0], 2, smooth.size, Refusal.bytes_after_end),
+    (smooth + [1, 0], 2, smooth.size, Refusal.bytes_after_end),
+    (smooth + [0, 0, 1, 0], 2, smooth.size + 2, Refusal.bytes_after_end),
   )
 
   for split in 0..bytes.size {
@@ -138,7 +162,8 @@ fn message_for(bytes: [u8]) -> Text {
 test message_for {
   "<html><body>"                => "the bytes don't begin with a sharpen header"
   encode([1, 2, 3, 4, 5]).bytes => "the stream has 5 values, which is more than max_values"
-  encode([1, 2, 3]).bytes + [0] => "there are more bytes after the end of the stream"
+  encode([1, 2, 3]).bytes + [1] => "there are more bytes after the end of the stream"
+  encode([1, 2, 3]).bytes + [0] => "accepted"
   encode([1, 2, 3]).bytes       => "accepted"
 }
 

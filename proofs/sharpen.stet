@@ -124,7 +124,7 @@ spec fn Decoder.after_byte(self, byte: u8) -> Decoder {
     else => @stage
   }
 
-  Decoder { ..self, stage }
+  Decoder { ..self, stage, is_overrun: @is_overrun or (@is_complete() and byte != 0) }
 }
 
 spec fn stage_for(bytes: [u8], max_values: Size) -> Stage {
@@ -138,9 +138,7 @@ spec fn stage_for(bytes: [u8], max_values: Size) -> Stage {
   :in_planes(AnyWalk.new(head, value_count))
 }
 
-spec fn Decoder.accepts_byte(self, byte: u8) -> Bool {
-  not @is_complete() and @after_byte(byte).stage is not :refused(_)
-}
+spec fn Decoder.accepts_byte(self, byte: u8) -> Bool { @after_byte(byte).refusal() is none }
 
 // The decoder that these bytes leave, if they're pushed one at a time.
 pub spec fn Decoder.after(self, bytes: [u8]) -> Decoder {
@@ -159,13 +157,13 @@ proof fn after_one_more(decoder: Decoder, bytes: [u8], at: Int) {
   claim decoder.after(bytes[..at + 1]) == decoder.after(bytes[..at]).after_byte(bytes[at])
 }
 
-// The refusal that this decoder has for every byte, or none if it still wants some.
+// The refusal that this decoder has for every byte, or none if it hasn't refused one.
 pub spec fn Decoder.refusal(self) -> Refusal? {
   if @stage is :refused(refusal) { return refusal }
-  if @is_complete() { :bytes_after_end } else { none }
+  if @is_overrun { :bytes_after_end } else { none }
 }
 
-// A decoder that wants no more bytes isn't changed by any.
+// A decoder that has refused a byte isn't changed by any more.
 pub proof fn stays_stopped(decoder: Decoder, bytes: [u8]) {
   claim if decoder.refusal() is not none {
     decoder.after(bytes) == decoder and decoder.accepts(bytes) == bytes.is_empty()

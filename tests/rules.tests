@@ -79,11 +79,12 @@ test "runs of values of unlike sizes" (seed: u64) {
 }
 
 test "bytes that no encoder wrote never widen an interval" (size: u8, planes: u8, body: List<u8>) {
-  var decoder = Decoder.new(size)
+  var decoder = Decoder.new(size), is_overrun = false
   decoder.push(['S', '1', 64 - planes % 65, 0, 0, 0, 0, 0, 0, 0, size])
   for byte in body {
     before = decoder.estimates() else panic("the header has arrived")
-    if decoder.is_complete() {
+    is_overrun = is_overrun or (decoder.is_complete() and byte != 0)
+    if is_overrun {
       expect decoder.push([byte]) fails :bytes_after_end
     } else {
       decoder.push([byte])
@@ -98,11 +99,12 @@ test "bytes that no encoder wrote never widen an interval" (size: u8, planes: u8
 test "nor leave a smooth stream's range" (size: u8, a: Int, b: Int, body: List<u8>) {
   range = ValueRange { low: min(a, b), high: max(a, b) }
   values = List.filled(size, range.low) + [range.low, range.high]
-  var decoder = Decoder.new(values.size)
+  var decoder = Decoder.new(values.size), is_overrun = false
   decoder.push(sharpen.encode_smooth(values).bytes[..sharpen.smooth_header_size])
   for byte in body {
     before = decoder.estimates() else panic("the header has arrived")
-    if decoder.is_complete() {
+    is_overrun = is_overrun or (decoder.is_complete() and byte != 0)
+    if is_overrun {
       expect decoder.push([byte]) fails :bytes_after_end
     } else {
       decoder.push([byte])

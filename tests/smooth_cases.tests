@@ -53,7 +53,8 @@ test "equal values are just the header" {
 
   var decoder = decoded(bytes)
   expect decoder.range() == ValueRange { low: 1000, high: 1000 }
-  expect decoder.push([0]) fails :bytes_after_end
+  expect decoder.push([0]) succeeds
+  expect decoder.push([1]) fails :bytes_after_end
 
   var small = Decoder.new(long - 1)
   expect small.push(bytes) fails :too_many_values(262_144)
