@@ -27,6 +27,8 @@ pub type ValueRange = estimate.ValueRange
 pub const header_size = header.header_size
 pub const smooth_header_size = smooth_header.smooth_header_size
 
+const max_packet_size = 65_535
+
 // The byte that may follow a complete stream, any number of times.
 const filler: u8 = 0
 
@@ -109,6 +111,20 @@ pub fn Encoded.cut_for(self, tolerance: u64) -> Size {
   }
 
   @milestones.first_where(milestone => milestone.error_bound <= tolerance)?.size else @bytes.size
+}
+
+// Returns the bytes to send over a link that only carries packets of one size, or none unless that
+// size is from 1 to 65,535. They're the fewest packets that hold the cut for the tolerance. Spare
+// room in the last one has more of the stream, and then zeros if the stream has ended.
+pub fn Encoded.packets_for(self, tolerance: u64, packet_size: Int) -> List<u8>? {
+  if not (1 <= packet_size <= max_packet_size) { return none }
+  size = @cut_for(tolerance).round_up(packet_size)
+
+  // Filler can't start at the cut, since a decoder would read it as more of the stream, and its
+  // intervals would then miss the true values.
+  var packets = copy @bytes.first_items(size)
+  packets.grow_to(size, filler)
+  packets
 }
 
 fn planes_needed(values: [Int]) -> Digits {
