@@ -334,6 +334,30 @@ pub fn only_bytes_after_the_end_are_refused(earlier: [u8], max_values: Size, byt
   if is_stray { refusal is some(:bytes_after_end) } else { refusal is none }
 }
 
+// Zeros after the end of a complete stream, however many, leave a decoder just as it was. The
+// stream can be any bytes that it took for one.
+pub fn filler_is_accepted(stream: [u8], max_values: Size, zeros: [u8]) -> Bool {
+  require every byte in zeros { byte == 0 }
+  claim result
+
+  var decoder = Decoder.new(max_values)
+  if refusal_of(edit decoder, stream) is not none or not decoder.is_complete() { return true }
+  proof sharpen.end_is_final(decoder, zeros)
+  complete = decoder
+  refusal_of(edit decoder, zeros) is none and decoder == complete
+}
+
+// Nothing after the end changes what a viewer sees, whether it's filler or is refused.
+pub fn nothing_after_the_end_shows(decoder: Decoder, later: [u8], index: Int) -> Bool {
+  claim result
+
+  if not decoder.is_complete() { return true }
+  proof sharpen.end_is_final(decoder, later)
+  var next = decoder
+  _ = refusal_of(edit next, later)
+  shows_the_same(next, decoder, index)
+}
+
 // Any bytes leave a decoder the same whether they come in two pieces or one, even if it refuses
 // them, and the first refusal is the same too. The decoder can be in any state, so this covers any
 // number of pieces.
@@ -356,11 +380,7 @@ pub fn refusal_keeps_what_came(decoder: Decoder, byte: u8, index: Int) -> Bool {
 
   var next = decoder
   if refusal_of(edit next, [byte]) is none { return true }
-  next.size() == decoder.size()
-    and next.estimate_at(index) == decoder.estimate_at(index)
-    and next.range() == decoder.range()
-    and next.error_bound() == decoder.error_bound()
-    and next.is_complete() == decoder.is_complete()
+  shows_the_same(next, decoder, index)
 }
 
 // After a refusal, every later byte gets the same one, and changes nothing.
@@ -373,6 +393,15 @@ pub fn refusal_lasts(decoder: Decoder, first: [u8], later: [u8]) -> Bool {
   refusal = refusal_of(edit next, first) else return true
   refused = next
   refusal_of(edit next, later) == refusal and next == refused
+}
+
+fn shows_the_same(a: Decoder, b: Decoder, index: Int) -> Bool {
+  a.size() == b.size()
+    and a.estimate_at(index) == b.estimate_at(index)
+    and a.range() == b.range()
+    and a.error_bound() == b.error_bound()
+    and a.is_complete() == b.is_complete()
+    and a.exact_values() == b.exact_values()
 }
 
 // Pushes the bytes, and returns their refusal, or none if they're accepted.

@@ -182,6 +182,18 @@ proof fn refusal_is_final(decoder: Decoder, bytes: [u8], at: Int) {
   }
 }
 
+// After the end, bytes leave the walk alone, and zeros leave the whole decoder alone.
+pub proof fn end_is_final(decoder: Decoder, bytes: [u8]) {
+  require decoder.is_complete()
+
+  claim decoder.after(bytes).stage == decoder.stage
+  claim if decoder.refusal() is none and every byte in bytes { byte == 0 } {
+    decoder.after(bytes) == decoder and decoder.accepts(bytes)
+  }
+
+  if bytes.size > 0 { end_is_final(decoder, bytes[..bytes.size - 1]) }
+}
+
 // Two pieces do the same as one that holds them both.
 pub proof fn pieces_join(decoder: Decoder, first: [u8], second: [u8]) {
   claim decoder.after(first).after(second) == decoder.after(first + second)
