@@ -116,6 +116,78 @@ pub fn cut_is_the_shortest(
   meets == (size == cut)
 }
 
+// However much of the packets has come, it's accepted. If it has the header, each value is inside
+// the interval that it's given.
+pub fn packets_hold_every_value(
+  kind: Kind,
+  values: [Int],
+  max_values: Size,
+  tolerance: u64,
+  packet_size: Int,
+  size: Size,
+) -> Bool {
+  require values.size <= max_values, 1 <= packet_size <= 65_535
+  claim succeeds and result
+
+  encoded = encode_as(kind, values)
+  packets = encoded.packets_for(tolerance, packet_size) else return false
+  if size > packets.size { return true }
+  proof sharpen.filler_adds_nothing(encoded, values, max_values, packets[..size])
+  proof sharpen.prefix_holds_values(encoded, values, max_values, min(size, encoded.bytes.size))
+  var decoder = Decoder.new(max_values)
+  decoder.push(packets[..size])
+  shown = decoder.estimates() else return size < kind.header_size
+  shown.size == values.size
+    and values.size.all_below(i => shown[i].low <= values[i] <= shown[i].high)
+}
+
+// All the packets meet the tolerance, since what follows the cut can only narrow the intervals.
+// Where the two pushes divide them makes no difference, as is proved below.
+pub fn packets_meet_the_tolerance(
+  kind: Kind,
+  values: [Int],
+  max_values: Size,
+  tolerance: u64,
+  packet_size: Int,
+) -> Bool {
+  require values.size <= max_values, 1 <= packet_size <= 65_535
+  claim succeeds and result
+
+  encoded = encode_as(kind, values)
+  packets = encoded.packets_for(tolerance, packet_size) else return false
+  cut = encoded.cut_for(tolerance)
+  var decoder = Decoder.new(max_values)
+  proof sharpen.filler_adds_nothing(encoded, values, max_values, packets)
+  proof sharpen.filler_adds_nothing(encoded, values, max_values, packets[..cut])
+  proof sharpen.cut_is_shortest(encoded, values, max_values, tolerance, cut)
+  proof sharpen.pieces_join(decoder, packets[..cut], packets[cut..])
+  decoder.push(packets[..cut])
+  prove decoder.meets(tolerance)
+  decoder.push(packets[cut..])
+  prove decoder.meets(tolerance)
+  decoder.error_bound() is some(bound) and bound <= tolerance
+}
+
+// The packets for a tolerance of 0 give the array back, filler and all.
+pub fn packets_restore_the_array(
+  kind: Kind,
+  values: [Int],
+  max_values: Size,
+  packet_size: Int,
+) -> Bool {
+  require values.size <= max_values, 1 <= packet_size <= 65_535
+  claim succeeds and result
+
+  encoded = encode_as(kind, values)
+  packets = encoded.packets_for(0, packet_size) else return false
+  proof sharpen.filler_adds_nothing(encoded, values, max_values, packets)
+  proof sharpen.prefix_holds_values(encoded, values, max_values, encoded.bytes.size)
+  prove encoded.cut_for(0) == encoded.bytes.size
+  var decoder = Decoder.new(max_values)
+  decoder.push(packets)
+  decoder.exact_values() is some(restored) and restored == values
+}
+
 // Zeros are dismissed by the region, so a stream grows with the number of other values, and only
 // with the logarithm of the array's size, which is at most `depth`. No magnitude has over `digits`
 // binary digits.

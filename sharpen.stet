@@ -117,6 +117,16 @@ pub fn Encoded.cut_for(self, tolerance: u64) -> Size {
 // size is from 1 to 65,535. They're the fewest packets that hold the cut for the tolerance. Spare
 // room in the last one has more of the stream, and then zeros if the stream has ended.
 pub fn Encoded.packets_for(self, tolerance: u64, packet_size: Int) -> List<u8>? {
+  claim (result is not none) == (1 <= packet_size <= 65_535)
+  claim if result is some(packets) {
+    packets.size % packet_size == 0
+      and packets.size - packet_size < @cut_for(tolerance) <= packets.size
+  }
+
+  claim if result is some(packets) {
+    every at, byte in packets { byte == (@bytes.get(at) else 0) }
+  }
+
   if not (1 <= packet_size <= max_packet_size) { return none }
   size = @cut_for(tolerance).round_up(packet_size)
 
@@ -188,9 +198,9 @@ pub fn Decoder.push(edit self, bytes: [u8]) fails Refusal {
   }
 }
 
-// Whether every interval that the earlier decoder shows has this one's inside it.
+// Whether this decoder keeps any size that the earlier one shows, and stays inside its intervals.
 pub spec fn Decoder.is_no_wider_than(self, earlier: Decoder) -> Bool {
-  every index: Int {
+  (earlier.size() is none or @size() == earlier.size()) and every index: Int {
     if earlier.estimate_at(index) is some(was) {
       @estimate_at(index) is some(now) and was.low <= now.low and now.high <= was.high
     }

@@ -300,6 +300,24 @@ pub proof fn cut_is_shortest(
   }
 }
 
+// A stream and then zeros, cut anywhere, leave the decoder that the stream's part alone would.
+pub proof fn filler_adds_nothing(encoded: Encoded, values: [Int], max_values: Size, sent: [u8]) {
+  require encoded.is_stream_of(values), values.size <= max_values
+  require every at, byte in sent { byte == (encoded.bytes.get(at) else 0) }
+
+  spec fresh = Decoder.new(max_values)
+  spec end = min(sent.size, encoded.bytes.size)
+  claim fresh.accepts(sent) and fresh.after(sent) == fresh.after(encoded.bytes[..end])
+
+  prove sent[..end] == encoded.bytes[..end]
+  prefix_holds_values(encoded, values, max_values, end)
+  if sent.size > end {
+    after_one_more(fresh, sent, end - 1)
+    end_is_final(fresh.after(sent[..end]), sent[end..])
+    pieces_join(fresh, sent[..end], sent[end..])
+  }
+}
+
 // Each byte after the header has eight answers, except that the last may have as few as one.
 proof fn prefix_takes_answers(start: Walk, stream: [u8], size: Int, planes: Digits, depth: Digits) {
   require header_size <= size <= stream.size, start.can_have_taken(0, planes, depth)
