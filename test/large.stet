@@ -1,7 +1,7 @@
 // Times both formats on large arrays of several kinds, and checks their sizes and what comes back.
 // Its one argument is the number of values, which is a million if it's left out.
 import random
-import sharpen { Decoder }
+import sharpen { Decoder, Encoded }
 
 type Kind = noise | wave | sparse | full_range | timestamps
 type Format = plain | smooth
@@ -92,6 +92,33 @@ fn check_bytes_are_cheap(name: Str, stream: [u8], size: Size) {
   }
 }
 
+// Sends the largest packets for a tolerance, and then the rest of those for the whole stream.
+fn check_packets(name: Str, encoded: Encoded, values: [Int], tolerance: u64) {
+  packet_size = 65_535
+  var decoder = Decoder.new(values.size), sent = 0
+  for wanted in [tolerance, 0] {
+    packets = encoded.packets_for(wanted, packet_size) else panic("the packet size is allowed")
+    if packets.size != encoded.cut_for(wanted).ceil_div(packet_size) * packet_size {
+      panic("the {name} stream isn't in the fewest whole packets")
+    }
+
+    for packet in packets[sent..].chunks(packet_size) { decoder.push(packet) }
+    sent = packets.size
+    check_estimates(decoder, values, wanted)
+  }
+
+  if decoder.exact_values() != copy values { panic("the packets didn't restore the array") }
+}
+
+fn check_estimates(decoder: Decoder, values: [Int], tolerance: u64) {
+  for i, value in values {
+    shown = decoder.estimate_at(i) else panic("the cut has no estimate of value {i}")
+    if not (shown.low <= value <= shown.high and shown.error_bound() <= tolerance) {
+      panic("the cut has a bad estimate of value {i}")
+    }
+  }
+}
+
 fn measure(kind: Kind, format: Format, size: Size) {
   name = "{format} {kind}"
   values = sample(kind, size)
@@ -106,12 +133,7 @@ fn measure(kind: Kind, format: Format, size: Size) {
   decoder.push(encoded.bytes[..cut - 1])
   if decoder.error_bound() is some(bound) and bound <= tolerance { panic("a shorter cut would do") }
   decoder.push(encoded.bytes[cut - 1..cut])
-  for i, value in values {
-    shown = decoder.estimate_at(i) else panic("the cut has no estimate of value {i}")
-    if not (shown.low <= value <= shown.high and shown.error_bound() <= tolerance) {
-      panic("the cut has a bad estimate of value {i}")
-    }
-  }
+  check_estimates(decoder, values, tolerance)
 
   decoder.push(encoded.bytes[cut..])
   decoded_at = Clock.monotonic()
@@ -123,6 +145,7 @@ fn measure(kind: Kind, format: Format, size: Size) {
   }
 
   check_bytes_are_cheap(name, encoded.bytes, size)
+  check_packets(name, encoded, values, tolerance)
   Console.print(
     "{name}: {encoded.bytes.size.with_commas()} bytes, {cut.with_commas()} to be within {tolerance}, "
       + "encoded in {(encoded_at - started).ms()} ms, decoded in {(decoded_at - encoded_at).ms()} ms"
