@@ -158,7 +158,6 @@ pub fn packets_meet_the_tolerance(
   cut = encoded.cut_for(tolerance)
   var decoder = Decoder.new(max_values)
   proof sharpen.filler_adds_nothing(encoded, values, max_values, packets)
-  proof sharpen.filler_adds_nothing(encoded, values, max_values, packets[..cut])
   proof sharpen.cut_is_shortest(encoded, values, max_values, tolerance, cut)
   proof sharpen.pieces_join(decoder, packets[..cut], packets[cut..])
   decoder.push(packets[..cut])

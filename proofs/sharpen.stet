@@ -309,10 +309,8 @@ pub proof fn filler_adds_nothing(encoded: Encoded, values: [Int], max_values: Si
   spec end = min(sent.size, encoded.bytes.size)
   claim fresh.accepts(sent) and fresh.after(sent) == fresh.after(encoded.bytes[..end])
 
-  prove sent[..end] == encoded.bytes[..end]
   prefix_holds_values(encoded, values, max_values, end)
   if sent.size > end {
-    after_one_more(fresh, sent, end - 1)
     end_is_final(fresh.after(sent[..end]), sent[end..])
     pieces_join(fresh, sent[..end], sent[end..])
   }
