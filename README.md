@@ -33,8 +33,9 @@ demo/main.stet draws a signal of 72,000 values as it sharpens. Build it with `st
 |-|-|
 | `encode(values)`, `encode_smooth(values)` | Encode any array of Ints, as a plain stream or a smooth one. The result's `bytes` are the stream. |
 | `encoded.cut_for(tolerance)` | Returns the size of the shortest prefix whose estimates are all within the tolerance of both ends of their intervals. |
+| `encoded.packets_for(tolerance, packet_size)` | Returns the bytes of the fewest whole packets that hold that cut, or none unless the size is from 1 to 65,535. |
 | `Decoder.new(max_values)` | Makes a decoder for one stream, of either kind. A header alone can ask for the memory for `max_values` values, so choose a limit that your machine can hold. |
-| `decoder.push(bytes)` | Takes the next bytes. It fails with `:not_a_stream`, `:too_many_values` or `:bytes_after_end`. |
+| `decoder.push(bytes)` | Takes the next bytes, and accepts zeros after the stream's end as filler. It fails with `:not_a_stream`, `:too_many_values` or `:bytes_after_end`. |
 | `decoder.estimate_at(index)`, `estimates()` | Return one estimate or all of them. Each has a `value`, a `low`, a `high` and an `error_bound()`. |
 | `decoder.error_bound()` | Returns the largest error bound of any estimate, in constant time. |
 | `decoder.size()` | Returns the number of values. |
@@ -42,6 +43,36 @@ demo/main.stet draws a signal of 72,000 values as it sharpens. Build it with `st
 | `decoder.is_complete()`, `exact_values()` | Say whether the whole stream has come, and return the array if it has. |
 
 The decoder's size, range, estimates and error bound are none until the header has arrived. That's the first 11 bytes of a plain stream (`header_size`), or 27 of a smooth one (`smooth_header_size`). Tolerances and error bounds are u64s, since a bound can be 2^63.
+
+## Sending in packets
+If the link only carries packets of one size, ask for whole packets, of either kind of stream. The viewer pushes them as they come, and needn't know their size.
+
+```stet
+import local/sharpen
+
+fn main() {
+  encoded = sharpen.encode([0, 0, 0, 0, 900, -1250, 37, 0])
+  var decoder = sharpen.Decoder.new(max_values: 1_000_000), sent = 0
+  for tolerance in [u64(100), 0] {
+    bytes = encoded.packets_for(tolerance, 8) else panic("8 is from 1 to 65,535")
+
+    // A tighter tolerance's packets begin with a looser one's, so only the new ones are sent.
+    for packet in bytes[sent..].chunks(8) { decoder.push(packet) }
+    sent = bytes.size
+    if decoder.estimate_at(5) is some(shown) {
+      Console.print("after {sent / 8} packets, between {shown.low} and {shown.high}")
+    }
+  }
+}
+```
+```text
+after 2 packets, between -1255 and -1248
+after 3 packets, between -1250 and -1250
+```
+
+Spare room in the last packet holds more of the stream, so the viewer may do better than the tolerance. Once the stream has ended, the rest is filled with zeros. **Don't add zeros to a cut yourself:** before the stream's end, the viewer reads them as part of it, and shows wrong intervals.
+
+The viewer accepts any number of zeros after the end. It refuses any other byte there with `:bytes_after_end`, and then every later byte, even a zero, but keeps its exact array. A viewer that was built before packets were added refuses the filler with `:bytes_after_end`, but keeps its array too.
 
 ## Plain or smooth?
 Choose a **smooth** stream if the values sit on a baseline, or change little from one to the next, or if the viewer needs their range first. Choose a **plain** one if they're mostly zero, or are noise around zero, or if the viewer was built before smooth streams, and would refuse one as `:not_a_stream`. The sender alone chooses, and the viewer's calls are the same.
@@ -65,7 +96,7 @@ These sizes are in bytes. The arrays are those of tests/smooth_cases.tests, and 
 | Encoding ten million 16-bit values, on one core | about 1 s | about 2 s |
 | Encoding ten million rough 64-bit values | 2 to 5 s | 6 to 9 s |
 
-With either kind, the list from `estimates()` takes 24 more bytes for each value, and that from `exact_values()` takes 8. Decoding is quicker than encoding. test/large.stet times both when it's built and given the number of values.
+With either kind, the list from `estimates()` takes 24 more bytes for each value, and that from `exact_values()` takes 8. `packets_for` returns its own copy of the bytes to send. Decoding is quicker than encoding. test/large.stet times both when it's built and given the number of values.
 
 ## How it works
 A plain stream has one bit plane after another: the same binary digit of every value's magnitude, from the highest digit down. One bit dismisses a whole region that's still zero, and a value's sign follows its first 1. header.stet and walk.stet describe the format.
@@ -80,6 +111,12 @@ For every array of Ints, and any decoder whose `max_values` allows it (proved.st
 - An estimate with two middle values to choose from is the one nearer to zero. In a plain stream, it's the lower one for the lowest Int once its sign has come.
 - The complete stream restores the array exactly, and no shorter prefix counts as complete.
 - The suggested cut meets the tolerance, and no shorter prefix does.
+
+For its packets, of either kind of stream:
+- There's an answer just when the packet size is from 1 to 65,535. It's a whole number of packets that hold the cut, and one packet fewer couldn't.
+- They have the stream's bytes for as far as they reach, and zeros after its end.
+- However much of them has come, it's accepted. If it has the header, every true value lies inside its interval.
+- All of them together meet the tolerance, and for a tolerance of 0 they restore the array exactly.
 
 For its plain stream:
 - The stream is short. Say that the array has n values, that k of them aren't zero, and that no magnitude has over d binary digits. With r = min(n, 1 + k⌈log₂ n⌉), which allows for the regions, what follows the header is at most dr + r − 1 + k bits, rounded up to a byte. That's never over d + 2 bits for each value. An array of zeros is just the header, and one 16-bit value among a million zeros takes at most 56 bytes in all.
@@ -97,7 +134,8 @@ For any bytes at all, even damaged ones:
 - Splitting the bytes into pieces doesn't change the decoder that they leave, whether they're refused, or the first refusal that they get.
 - No interval reaches outside `range()`, which is the header's, whatever follows it.
 - Bytes get `:not_a_stream` just when they don't begin with a header, which is judged at byte 27 if they begin with "SM1", and otherwise at byte 11. A smooth header with a range that no array of its size has isn't one. They get `:too_many_values`, with the header's number, just when that's over `max_values` or over 2^48, the longest that a list can be.
-- After a header that's accepted, a byte is refused only if the stream is already complete, and then always, with `:bytes_after_end`.
+- After a header that's accepted, the first byte to be refused is the first that comes after the stream's end and isn't a zero. It gets `:bytes_after_end`.
+- Nothing that comes after the end changes what the decoder shows, whether it's any number of zeros or is refused.
 - A refused byte changes nothing that the decoder shows, and every later byte gets the same refusal.
 - Each estimate is a middle value of its interval.
 - `error_bound()` is that of the worst estimate.
@@ -111,6 +149,7 @@ Every call is also proved to finish, and never to panic unless memory runs out, 
 - The limits on size go by whole planes. Which values sharpen first within a plane follows from the format, which is only tested.
 - Slowly changing data is only proved to cost no more than rough data. That it gets a good picture early is only tested.
 - Nothing is proved about speed or memory. The tables above were measured by hand.
+- That an older viewer refuses filler but keeps its array was checked by hand, on the code before packets.
 
 ## What's only tested
 - That the bytes are in the formats described. Each encoder is compared with a slow, simple one, and with streams worked by hand. For arrays of a million values, test/large.stet checks each stream's exact size against a separate count.
