@@ -74,6 +74,8 @@ Spare room in the last packet holds more of the stream, so the viewer may do bet
 
 The viewer accepts any number of zeros after the end. It refuses any other byte there with `:bytes_after_end`, and then every later byte, even a zero, but keeps its exact array. A viewer that was built before packets were added refuses the filler with `:bytes_after_end`, but keeps its array too.
 
+**Each packet has to arrive once, and in order.** If one is lost or repeated, the viewer can show wrong values, even as exact.
+
 ## Plain or smooth?
 Choose a **smooth** stream if the values sit on a baseline, or change little from one to the next, or if the viewer needs their range first. Choose a **plain** one if they're mostly zero, or are noise around zero, or if the viewer was built before smooth streams, and would refuse one as `:not_a_stream`. The sender alone chooses, and the viewer's calls are the same.
 
@@ -106,46 +108,50 @@ A smooth stream starts every interval as the array's range, and each plane halve
 There's no checksum: the link has to deliver the bytes unchanged and in order.
 
 ## What's proved
-For every array of Ints, and any decoder whose `max_values` allows it (proved.stet):
+The claims are in proved.stet and sharpen.stet. A prefix means the bytes from the start up to some point, with none missing or changed.
+
+For every array of Ints, and any new decoder whose `max_values` allows it:
 - Every prefix of either kind of stream is accepted. If it has the header, every true value lies inside its interval.
-- An estimate with two middle values to choose from is the one nearer to zero. In a plain stream, it's the lower one for the lowest Int once its sign has come.
+- If an interval has two middle values, the estimate is the one nearer to zero. The exception is the lowest Int in a plain stream, which gets the lower one once its sign has come.
 - The complete stream restores the array exactly, and no shorter prefix counts as complete.
 - The suggested cut meets the tolerance, and no shorter prefix does.
 
 For its packets, of either kind of stream:
-- There's an answer just when the packet size is from 1 to 65,535. It's a whole number of packets that hold the cut, and one packet fewer couldn't.
-- They have the stream's bytes for as far as they reach, and zeros after its end.
-- However much of them has come, it's accepted. If it has the header, every true value lies inside its interval.
+- `packets_for` gives an answer just when the packet size is from 1 to 65,535. It's a whole number of packets that hold the cut, and one packet fewer couldn't.
+- The packets have the stream's bytes for as far as they reach, and zeros after its end.
+- Every prefix of them is accepted. If it has the header, every true value lies inside its interval.
 - All of them together meet the tolerance, and for a tolerance of 0 they restore the array exactly.
 
-For its plain stream:
-- The stream is short. Say that the array has n values, that k of them aren't zero, and that no magnitude has over d binary digits. With r = min(n, 1 + k⌈log₂ n⌉), which allows for the regions, what follows the header is at most dr + r − 1 + k bits, rounded up to a byte. That's never over d + 2 bits for each value. An array of zeros is just the header, and one 16-bit value among a million zeros takes at most 56 bytes in all.
-- The rough version comes early. The cut for a tolerance of 2^j − 1 or more has that same limit, with the last j digits of every magnitude left off. So a million 16-bit values are right to within 4095 after at most 6 bits each.
+For its plain stream, where the array has n values, and no magnitude has over d binary digits:
+- What follows the header is at most d + 2 bits for each value, rounded up to a byte.
+- Zeros are cheap. An array of zeros is just the header, and one 16-bit value among a million zeros takes at most 56 bytes in all. In general, if k values aren't zero, what follows the header is at most dr + r − 1 + k bits, rounded up to a byte, where r = min(n, 1 + k⌈log₂ n⌉).
+- The rough version comes early. The cut for a tolerance of 2^j − 1 or more meets both of those limits as if every magnitude had its last j digits left off. So a million 16-bit values are right to within 4095 after at most 6 bits each.
 
 For its smooth stream, where the array has n values, and the highest less the lowest has d binary digits:
 - From the header on, `range()` runs from the lowest value to the highest, or is none for an empty array. With just the header, that's every value's interval.
 - An array that's empty, or whose values are all equal, is just the header.
 - Adding the same number to every value moves each interval by that number at every prefix, and changes neither the stream's length nor any cut.
-- What follows the header is at most d + 2 bits for each value, rounded up to a byte. The cut for a tolerance of 2^j − 1 or more has at most d + 2 − j, for any j up to d.
+- What follows the header is at most d + 2 bits for each value, rounded up to a byte. The cut for a tolerance of 2^j − 1 or more needs at most d + 2 − j bits for each value, for any j up to d.
 - Stretches of equal values are cheap. If k values differ from the one before them, what follows the header is at most 2(d + 1)(1 + k⌈log₂ n⌉) bits, rounded up to a byte. So a million 16-bit values in ten stretches take at most 797 bytes in all.
 
 For any bytes at all, even damaged ones:
 - More bytes never move either end of an interval outward.
 - Splitting the bytes into pieces doesn't change the decoder that they leave, whether they're refused, or the first refusal that they get.
 - No interval reaches outside `range()`, which is the header's, whatever follows it.
-- Bytes get `:not_a_stream` just when they don't begin with a header, which is judged at byte 27 if they begin with "SM1", and otherwise at byte 11. A smooth header with a range that no array of its size has isn't one. They get `:too_many_values`, with the header's number, just when that's over `max_values` or over 2^48, the longest that a list can be.
+- Bytes get `:not_a_stream` just when they don't begin with a valid header. That's judged once 27 have come if they begin with "SM1", and otherwise once 11 have. A smooth header isn't valid if no array of its size could have its range.
+- A valid header gets `:too_many_values`, with its number of values, just when that's over `max_values` or over 2^48, the longest that a list can be.
 - After a header that's accepted, the first byte to be refused is the first that comes after the stream's end and isn't a zero. It gets `:bytes_after_end`.
 - Nothing that comes after the end changes what the decoder shows, whether it's any number of zeros or is refused.
 - A refused byte changes nothing that the decoder shows, and every later byte gets the same refusal.
 - Each estimate is a middle value of its interval.
-- `error_bound()` is that of the worst estimate.
+- The decoder's `error_bound()` is that of the worst estimate.
 - A decoder never holds more than `max_values` values.
 
 Every call is also proved to finish, and never to panic unless memory runs out, so no rule rests on a check at run time.
 
 ## Where the proofs stop
 - They don't cover running out of memory. If `max_values` is more than the machine can hold, a hostile or damaged header can end the program.
-- A damaged stream may well be accepted, and its intervals then needn't hold the true values. It can even count as complete, with `exact_values()` that are wrong.
+- The intervals are only proved to hold the true values if nothing was damaged. A changed byte is damage, and so is a packet that's lost, repeated or out of order. A damaged stream may well be accepted, and even count as complete, with `exact_values()` that are wrong. It can also seem to end early, so after `:bytes_after_end`, the array that's kept may be wrong too.
 - The limits on size go by whole planes. Which values sharpen first within a plane follows from the format, which is only tested.
 - Slowly changing data is only proved to cost no more than rough data. That it gets a good picture early is only tested.
 - Nothing is proved about speed or memory. The tables above were measured by hand.
