@@ -466,6 +466,18 @@ pub fn refusal_lasts(decoder: Decoder, first: [u8], later: [u8]) -> Bool {
   refusal_of(edit next, later) == refusal and next == refused
 }
 
+// A viewer that has refused a byte never says that it's complete, and never gives an exact array,
+// whatever it had before and whatever comes later.
+pub fn refusal_leaves_no_exact_array(decoder: Decoder, first: [u8], later: [u8]) -> Bool {
+  claim result
+
+  proof sharpen.stays_stopped(decoder.after(first), later)
+  var next = decoder
+  if refusal_of(edit next, first) is none { return true }
+  _ = refusal_of(edit next, later)
+  not next.is_complete() and next.exact_values() is none
+}
+
 fn shows_the_same(a: Decoder, b: Decoder, index: Int) -> Bool {
   a.size() == b.size()
     and a.estimate_at(index) == b.estimate_at(index)
