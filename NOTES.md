@@ -1,19 +1,15 @@
 # Notes
 
 ## Open questions about the spec
-- **Is it all right that the last packet's spare room holds more of the stream?** The ticket "Send it
-  in whole packets" fills it with zeros. But the viewer can't tell zeros before the stream's end from
-  the stream itself, so they would break rule 1. With a tolerance of 100 and packets of 8, the plain
-  stream of [0, 0, 0, 0, 900, −1250, 37, 0] would show −1250 as between −1219 and −1216. So rule 1 is
-  kept, and rule 15 says what's sent. The number of packets is the ticket's, and so are the bytes in
-  all of its cases. Zeros straight after a cut would need a format that tells the viewer where it is.
+None.
 
 ## Rules that must always hold
 These hold for both kinds of stream, plain and smooth, unless they name one.
 
 1. Wherever the stream is cut, every true value lies inside the interval that I'm shown.
 2. More bytes never widen an interval, or move either of its ends outward.
-3. The complete stream gives me back my array exactly, whatever integers it holds.
+3. The complete stream, followed by nothing or only by zeros, gives me back my array exactly, whatever
+   integers it holds.
 4. The suggested cut meets my tolerance, and no shorter prefix does.
 5. What I see depends only on which bytes have come, and not on how the link split them up.
 6. Bytes that aren't a stream can't make the viewer hold more values than I allowed, and can't crash
@@ -37,6 +33,8 @@ These hold for both kinds of stream, plain and smooth, unless they name one.
     only after its end. So rule 1 holds after every packet.
 16. Zeros after the end of a complete stream, however many, never change what the viewer shows. They're
     accepted, unless some other byte has come after the end.
+17. A viewer that has refused a byte never says that it's complete, and never gives me an exact array,
+    whatever comes later.
 
 ## Other rules that a user would notice
 - A tolerance is the furthest that any one estimate may be from either end of its interval.
@@ -51,6 +49,7 @@ These hold for both kinds of stream, plain and smooth, unless they name one.
 - Bytes that begin like a smooth header are judged when all of that header has come. Any others are
   judged at the size of a plain header, which is also where an older viewer refuses a smooth stream.
 - Any byte but a zero after the end of a complete stream is refused as coming after the end.
-- A failed push keeps all that came before the byte that was refused, and every later byte is
-  refused too, even a zero, for the same reason. A push of no bytes always succeeds.
+- After a failed push, the size, range, estimates and error bound stay as they were just before the
+  byte that was refused. Every later byte is refused too, even a zero, for the same reason. A push of
+  no bytes always succeeds.
 - The bits that pad the last byte are written as zeros, and are ignored when they're read.

@@ -40,7 +40,7 @@ demo/main.stet draws a signal of 72,000 values as it sharpens. Build it with `st
 | `decoder.error_bound()` | Returns the largest error bound of any estimate, in constant time. |
 | `decoder.size()` | Returns the number of values. |
 | `decoder.range()` | Returns the array's lowest and highest values, as `low` and `high`, to fix an axis or a color scale. It's none for a plain stream or an empty array. |
-| `decoder.is_complete()`, `exact_values()` | Say whether the whole stream has come, and return the array if it has. |
+| `decoder.is_complete()`, `exact_values()` | Say whether the whole stream has come with no byte refused, and return the array if it has. |
 
 The decoder's size, range, estimates and error bound are none until the header has arrived. That's the first 11 bytes of a plain stream (`header_size`), or 27 of a smooth one (`smooth_header_size`). Tolerances and error bounds are u64s, since a bound can be 2^63.
 
@@ -72,9 +72,14 @@ after 3 packets, between -1250 and -1250
 
 Spare room in the last packet holds more of the stream, so the viewer may do better than the tolerance. Once the stream has ended, the rest is filled with zeros. **Don't add zeros to a cut yourself:** before the stream's end, the viewer reads them as part of it, and shows wrong intervals.
 
-The viewer accepts any number of zeros after the end. It refuses any other byte there with `:bytes_after_end`, and then every later byte, even a zero, but keeps its exact array. A viewer that was built before packets were added refuses the filler with `:bytes_after_end`, but keeps its array too.
+The viewer accepts any number of zeros after the end. It refuses any other byte there with `:bytes_after_end`, and then every later byte, even a zero. A viewer that was built before packets were added refuses the filler with `:bytes_after_end`, but keeps its array.
 
-**Each packet has to arrive once, and in order.** If one is lost or repeated, the viewer can show wrong values, even as exact.
+## Refusals and lost packets
+Once a viewer has refused a byte, it isn't complete and gives no exact array, whatever comes later. A lost or repeated packet can make a stream seem to end early, and the viewer can't tell that from a stray byte after a good stream. Its size, range, estimates and error bound stay as they were just before that byte, but **the estimates can't be trusted after a refusal,** even if the error bound is 0.
+
+**Some damage causes no refusal,** since there's no checksum. Send the smooth stream of [101325, 101300, 101350, 101310] in its 11 packets of 3, and lose the tenth. The viewer accepts the rest, is complete, and gives [101318, 101318, 101318, 101318] as the exact array.
+
+So each packet has to be pushed once, and in order. **On a lossy link, the viewer has to put the packets in order itself, and stop at the first that's missing.** Packets aren't numbered, so that takes numbers from the link or from your own program. What came before the gap is a prefix, so its intervals hold.
 
 ## Plain or smooth?
 Choose a **smooth** stream if the values sit on a baseline, or change little from one to the next, or if the viewer needs their range first. Choose a **plain** one if they're mostly zero, or are noise around zero, or if the viewer was built before smooth streams, and would refuse one as `:not_a_stream`. The sender alone chooses, and the viewer's calls are the same.
@@ -141,8 +146,9 @@ For any bytes at all, even damaged ones:
 - Bytes get `:not_a_stream` just when they don't begin with a valid header. That's judged once 27 have come if they begin with "SM1", and otherwise once 11 have. A smooth header isn't valid if no array of its size could have its range.
 - A valid header gets `:too_many_values`, with its number of values, just when that's over `max_values` or over 2^48, the longest that a list can be.
 - After a header that's accepted, the first byte to be refused is the first that comes after the stream's end and isn't a zero. It gets `:bytes_after_end`.
-- Nothing that comes after the end changes what the decoder shows, whether it's any number of zeros or is refused.
-- A refused byte changes nothing that the decoder shows, and every later byte gets the same refusal.
+- Nothing that comes after the end changes the size, range, estimates or error bound. Until a byte is refused, any number of zeros there are accepted, and change nothing at all.
+- A decoder that has refused a byte is never complete, and never gives an exact array.
+- A refused byte leaves the size, range, estimates and error bound as they were. Every later byte gets the same refusal, and changes nothing.
 - Each estimate is a middle value of its interval.
 - The decoder's `error_bound()` is that of the worst estimate.
 - A decoder never holds more than `max_values` values.
@@ -151,7 +157,7 @@ Every call is also proved to finish, and never to panic unless memory runs out, 
 
 ## Where the proofs stop
 - They don't cover running out of memory. If `max_values` is more than the machine can hold, a hostile or damaged header can end the program.
-- The intervals are only proved to hold the true values if nothing was damaged. A changed byte is damage, and so is a packet that's lost, repeated or out of order. A damaged stream may well be accepted, and even count as complete, with `exact_values()` that are wrong. It can also seem to end early, so after `:bytes_after_end`, the array that's kept may be wrong too.
+- The intervals are only proved to hold the true values if nothing was damaged. A changed byte is damage, and so is a packet that's lost, repeated or out of order. A damaged stream may well be accepted, and even count as complete, with `exact_values()` that are wrong. It can also seem to end early, so the estimates that are kept after `:bytes_after_end` may be wrong too, and so may an array that was taken before the refusal came.
 - The limits on size go by whole planes. Which values sharpen first within a plane follows from the format, which is only tested.
 - Slowly changing data is only proved to cost no more than rough data. That it gets a good picture early is only tested.
 - Nothing is proved about speed or memory. The tables above were measured by hand.

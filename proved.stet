@@ -418,15 +418,15 @@ pub fn filler_is_accepted(stream: [u8], max_values: Size, zeros: [u8]) -> Bool {
   refusal_of(edit decoder, zeros) is none and decoder == complete
 }
 
-// Nothing after the end changes what a viewer sees, whether it's filler or is refused.
-pub fn nothing_after_the_end_shows(decoder: Decoder, later: [u8], index: Int) -> Bool {
+// Nothing after the end changes a viewer's estimates, whether it's filler or is refused.
+pub fn estimates_are_final_at_the_end(decoder: Decoder, later: [u8], index: Int) -> Bool {
   claim result
 
   if not decoder.is_complete() { return true }
   proof sharpen.end_is_final(decoder, later)
   var next = decoder
   _ = refusal_of(edit next, later)
-  shows_the_same(next, decoder, index)
+  has_same_estimates(next, decoder, index)
 }
 
 // Any bytes leave a decoder the same whether they come in two pieces or one, even if it refuses
@@ -444,14 +444,15 @@ pub fn pieces_make_no_difference(decoder: Decoder, first: [u8], second: [u8]) ->
   in_two == in_one and (of_first else of_second) == of_whole
 }
 
-// A refused byte changes nothing that a viewer sees. As pieces make no difference, a push that
-// fails partway therefore shows just what the bytes before that one would.
+// A refused byte leaves a viewer's size, range, estimates and error bound alone. As pieces make no
+// difference, a push that fails partway therefore leaves those that the bytes before that one
+// would.
 pub fn refusal_keeps_what_came(decoder: Decoder, byte: u8, index: Int) -> Bool {
   claim result
 
   var next = decoder
   if refusal_of(edit next, [byte]) is none { return true }
-  shows_the_same(next, decoder, index)
+  has_same_estimates(next, decoder, index)
 }
 
 // After a refusal, every later byte gets the same one, and changes nothing.
@@ -478,13 +479,11 @@ pub fn refusal_leaves_no_exact_array(decoder: Decoder, first: [u8], later: [u8])
   not next.is_complete() and next.exact_values() is none
 }
 
-fn shows_the_same(a: Decoder, b: Decoder, index: Int) -> Bool {
+fn has_same_estimates(a: Decoder, b: Decoder, index: Int) -> Bool {
   a.size() == b.size()
     and a.estimate_at(index) == b.estimate_at(index)
     and a.range() == b.range()
     and a.error_bound() == b.error_bound()
-    and a.is_complete() == b.is_complete()
-    and a.exact_values() == b.exact_values()
 }
 
 // Pushes the bytes, and returns their refusal, or none if they're accepted.

@@ -166,7 +166,7 @@ type Stage = in_header(List<u8>) | refused(Refusal) | in_planes(AnyWalk)
 pub type Decoder {
   max_values: Size,
   stage: Stage,
-  // Whether a byte other than filler has come after the end. The stage still has the array.
+  // Whether a byte other than filler has come after the end. The stage still has the estimates.
   is_overrun: Bool = false,
 }
   claim if @is_overrun { @stage is :in_planes(received) and received.is_complete() }
@@ -179,8 +179,8 @@ pub type Decoder {
 pub fn Decoder.new(max_values: Size) -> Decoder { Decoder { max_values, stage: :in_header([]) } }
 
 // Takes the stream's next bytes, in pieces of any size. Zeros after its end are filler, and change
-// nothing. A failure keeps all that came before the byte that was refused, and every later byte is
-// refused too.
+// nothing. After a failure, every later byte is refused too, and the decoder isn't complete. It
+// keeps the estimates that it had just before the refused byte, but they can't be trusted.
 pub fn Decoder.push(edit self, bytes: [u8]) fails Refusal {
   claim @is_no_wider_than(old self)
   claim terminates
@@ -261,9 +261,10 @@ pub fn Decoder.range(self) -> ValueRange? {
   received.range()
 }
 
-// Says whether the whole stream has arrived, which makes every estimate exact.
+// Says whether the whole stream has arrived and no byte has been refused. A lost or repeated packet
+// can make a stream seem to end early, and a refusal may be the only sign of that.
 pub fn Decoder.is_complete(self) -> Bool {
-  @stage is :in_planes(received) and received.is_complete()
+  not @is_overrun and @stage is :in_planes(received) and received.is_complete()
 }
 
 // Returns the largest error bound of any estimate, or none if the header hasn't arrived. It takes
@@ -307,7 +308,7 @@ pub fn Decoder.estimates(self) -> List<Estimate>? {
   List.filled_by(received.size(), index => received.estimate_at(index))
 }
 
-// Returns the array that was encoded, or none if the stream isn't complete.
+// Returns the array that was encoded, or none if the stream isn't complete or a byte was refused.
 pub fn Decoder.exact_values(self) -> List<Int>? {
   claim (result is not none) == @is_complete()
   claim every values: List<Int> {
@@ -315,6 +316,6 @@ pub fn Decoder.exact_values(self) -> List<Int>? {
   }
 
   :in_planes(received) = @stage else return none
-  if not received.is_complete() { return none }
+  if not @is_complete() { return none }
   List.filled_by(received.size(), index => received.estimate_at(index).value)
 }

@@ -115,14 +115,15 @@ test "after filler, any other byte is refused, and then so is a zero" {
   expect decoder.push([0, 7, 0]) fails :bytes_after_end
   expect decoder.push([0]) fails :bytes_after_end
   expect decoder.push([]) succeeds
-  expect decoder.is_complete() and decoder.exact_values() == copy values
+  expect not decoder.is_complete() and decoder.exact_values() is none
 }
 
-test "other bytes after the end are refused, and the array is kept" {
+test "other bytes after the end are refused, and only the estimates are kept" {
   var decoder = Decoder.new(2)
   expect decoder.push(encode([7, -7]).bytes + [u8(each(1..=255))]) fails :bytes_after_end
   expect decoder.push([0]) fails :bytes_after_end
-  expect decoder.exact_values() == [7, -7]
+  expect decoder.exact_values() is none
+  expect decoder.estimates()?.map(one => one.value) == [7, -7]
 }
 
 test "a refusal comes with the piece that has the bad byte, wherever the bytes are split" {
@@ -148,7 +149,9 @@ test "a refusal comes with the piece that has the bad byte, wherever the bytes a
 
     expect decoder.push(bytes[split..]) fails refusal
     expect decoder.push([]) succeeds
-    expect decoder.exact_values() == if refusal is :bytes_after_end { some([7, -7]) } else { none }
+    expect decoder.exact_values() is none
+    expect decoder.estimates()?.map(one => one.value)
+      == if refusal is :bytes_after_end { some([7, -7]) } else { none }
   }
 }
 

@@ -187,7 +187,7 @@ pub proof fn end_is_final(decoder: Decoder, bytes: [u8]) {
   require decoder.is_complete()
 
   claim decoder.after(bytes).stage == decoder.stage
-  claim if decoder.refusal() is none and every byte in bytes { byte == 0 } {
+  claim if every byte in bytes { byte == 0 } {
     decoder.after(bytes) == decoder and decoder.accepts(bytes)
   }
 

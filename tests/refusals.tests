@@ -98,3 +98,10 @@ test "and to a stream that's just a header" {
   expect_no_exact_array(flat)
   expect flat.range() == ValueRange { low: 5, high: 5 }
 }
+
+// This is README.md's example of what the lack of a checksum lets through.
+test "a lost packet needn't cause a refusal" {
+  bytes = encode_smooth(readings).packets_for(0, 3) else panic("the size is allowed")
+  expect bytes.size == 11 * 3
+  expect decoded(bytes[..27] + bytes[30..]).exact_values() == List.filled(4, 101_318)
+}
