@@ -68,4 +68,45 @@ fn main() {
 }
 END
 
+# This makes every call, on values that are only known when it runs, so its proof covers any.
+cat > every_call.txt <<'END'
+import local/sharpen { Decoder, Encoded }
+
+fn send(encoded: Encoded, tolerance: u64, packet_size: Int) -> List<u8> {
+  prefix = encoded.bytes[..encoded.cut_for(tolerance)]
+  encoded.packets_for(tolerance, packet_size) else copy prefix
+}
+
+fn view(edit decoder: Decoder, bytes: [u8], index: Int) -> Text {
+  decoder.push(bytes) catch refusal { return "{refusal}" }
+  shown = decoder.estimate_at(index) else return "no estimate"
+  "{decoder.size() else 0} {decoder.range()?.low else 0} {decoder.error_bound() else 0} "
+    + "{shown.value} {shown.error_bound()} {decoder.estimates()?.size else 0} "
+    + "{decoder.is_complete()} {decoder.exact_values() else []}"
+}
+
+fn main() {
+  values = Env.args().filter_map(arg => arg.to_int())
+  [tolerance, packet_size, index, ..] = values else return
+  for encoded in [sharpen.encode(values), sharpen.encode_smooth(values)] {
+    var decoder = Decoder.new(values.size)
+    Console.print(view(edit decoder, send(encoded, u64.wrap(tolerance), packet_size), index))
+  }
+}
+END
+
+for call in $(sed -n 's/^pub fn \([A-Za-z]*\.\)*\([a-z_]*\)(.*/\2/p' "$package/sharpen.stet"); do
+  if ! grep -q "\.$call(" every_call.txt; then
+    echo "FAILED: the program that makes every call leaves out $call"
+    status=1
+  fi
+done
+
+for demands in "must not panic" "must terminate" "must not panic
+must terminate"; do
+  { printf '%s\n\n' "$demands"; cat every_call.txt; } > demanding.txt
+  expect_release "every call, with $demands," "4 0 0 -7 0 4 true [0, 8, 3, -7]
+4 -7 0 -7 0 4 true [0, 8, 3, -7]" 0 8 3 -7 < demanding.txt
+done
+
 exit $status
