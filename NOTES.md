@@ -35,6 +35,8 @@ These hold for both kinds of stream, plain and smooth, unless they name one.
     accepted, unless some other byte has come after the end.
 17. A viewer that has refused a byte never says that it's complete, and never gives me an exact array,
     whatever comes later.
+18. My own program can demand that nothing it calls can panic, that everything finishes, or both, and
+    still be released, whichever calls it uses and without trusting the package.
 
 ## Other rules that a user would notice
 - A tolerance is the furthest that any one estimate may be from either end of its interval.

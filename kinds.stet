@@ -104,8 +104,8 @@ pub fn AnyWalk.read_byte(edit self, byte: u8) {
 
 pub fn AnyWalk.write_byte(edit self, values: [Int]) -> u8 {
   require values.size == @size()
-  proved require @is_true_of(values)
-  claim @is_true_of(values)
+  claim @size() == values.size
+  claim if (old self).is_true_of(values) { @is_true_of(values) }
   claim self == (old self).after_byte(result)
   claim (old self).would_write(result, values)
   claim (old self).is_complete() or @work_left() < (old self).work_left()

@@ -10,6 +10,8 @@ pub module
 
 part proofs/sharpen, proofs/smooth_stream
 
+// A program that makes these demands proves them of this package again (test/importers.sh). That
+// can fail where a `proved require` calls a function, even Int.max_value(), so none here does.
 must not panic
 must terminate
 
@@ -62,8 +64,8 @@ pub fn encode_smooth(values: [Int]) -> Encoded {
 
 fn stream_with(head: AnyHeader, values: [Int]) -> Encoded {
   require head.value_count() == values.size
-  proved require AnyWalk.new(head, values.size).is_true_of(values)
-  claim result.header() == head and result.is_stream_of(values)
+  claim result.header() == head
+  claim if AnyWalk.new(head, values.size).is_true_of(values) { result.is_stream_of(values) }
 
   var bytes = head.bytes()
   var sent = AnyWalk.new(head, values.size)
@@ -73,10 +75,13 @@ fn stream_with(head: AnyHeader, values: [Int]) -> Encoded {
   while not sent.is_complete() {
     decreases (sent.work_left().0, sent.work_left().1, sent.work_left().2)
     invariant bytes.size >= start.header_size() and bytes[..start.header_size()] == head_bytes
-    invariant sent.is_true_of(values) and sent == walk_at(start, bytes, bytes.size)
+    invariant sent.size() == values.size and sent == walk_at(start, bytes, bytes.size)
     invariant every size in start.header_size()..bytes.size {
-      walk_at(start, bytes, size).is_true_of(values)
-        and not walk_at(start, bytes, size).is_complete()
+      not walk_at(start, bytes, size).is_complete()
+    }
+
+    invariant every size in start.header_size()..=bytes.size {
+      if start.is_true_of(values) { walk_at(start, bytes, size).is_true_of(values) }
     }
 
     invariant are_milestones(milestones, start, bytes) and is_written_for(values, start, bytes)

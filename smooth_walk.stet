@@ -108,8 +108,8 @@ pub fn SmoothWalk.read_byte(edit self, byte: u8) {
 // Answers eight questions about the values, and returns the answers as read_byte takes them.
 pub fn SmoothWalk.write_byte(edit self, values: [Int]) -> u8 {
   require values.size == @size()
-  proved require @is_true_of(values)
-  claim @is_true_of(values)
+  claim @size() == values.size
+  claim if (old self).is_true_of(values) { @is_true_of(values) }
   claim self == (old self).after_byte(result)
   claim (old self).would_write(result, values)
   claim (old self).is_complete() or @bits_left() < (old self).bits_left()
@@ -117,7 +117,8 @@ pub fn SmoothWalk.write_byte(edit self, values: [Int]) -> u8 {
   var byte = u8(0)
   for i in 0..8 {
     invariant self == (old self).after_bits(byte, i)
-    invariant @is_true_of(values) and self == (old self).after_true_bits(values, i)
+    invariant self == (old self).after_true_bits(values, i)
+    invariant if (old self).is_true_of(values) { @is_true_of(values) }
     invariant every earlier in 0..i {
       bit_of(byte, earlier) == (old self).after_true_bits(values, earlier).true_bit(values)
     }
@@ -208,7 +209,7 @@ inline fn SmoothWalk.split(edit self) {
 // Leaves each value of the region the half with this rise, and moves to the next region.
 inline fn SmoothWalk.narrow(edit self, rise: u64) {
   require not @is_complete()
-  proved require rise <= @rise(:upper)
+  proved require rise <= @width - @width / 2
   claim @has_narrowed(old self, rise)
 
   // As in `misses`, a region of one value stays out of the loop.
@@ -229,14 +230,14 @@ fn first_question(region_size: Size) -> Question {
 // A distance between Ints can be too large for an Int. These two wrap in place of using an i128,
 // which would double the walk's time, and their claims say that they're exact all the same.
 inline fn above(low: Int, distance: u64) -> Int {
-  proved require low + distance <= Int.max_value()
+  proved require low + distance < 1 << 63
   claim result == low + distance
 
   low +% Int.wrap(distance)
 }
 
 inline fn is_outside(value: Int, low: Int, width: u64) -> Bool {
-  proved require low + width <= Int.max_value()
+  proved require low + width < 1 << 63
   claim result == not (low <= value <= low + width)
 
   u64.wrap(value -% low) > width

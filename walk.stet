@@ -118,8 +118,8 @@ pub fn Walk.read_byte(edit self, byte: u8) {
 // Answers eight questions about the values, and returns the answers as read_byte takes them.
 pub fn Walk.write_byte(edit self, values: [Int]) -> u8 {
   require values.size == @size()
-  proved require @is_true_of(values)
-  claim @is_true_of(values)
+  claim @size() == values.size
+  claim if (old self).is_true_of(values) { @is_true_of(values) }
   claim self == (old self).after_byte(result)
   claim (old self).is_complete() or @is_ahead_of(old self)
 
@@ -282,7 +282,7 @@ inline fn eight_digits(values: [Int], plane: Plane) -> u8 {
 
 fn Walk.learn_eight_digits(edit self, byte: u8) {
   require not @is_complete(), @cursor + 8 <= @size()
-  proved require @asks_for_eight_digits()
+  proved require every index in @cursor..@cursor + 8 { @known[index] != 0 }
   claim every values: List<Int> {
     if (old self).is_true_of(values) and every i in 0..8 {
       bit_of(byte, i) == has_one(values[old @cursor + i], old @planes_left - 1)

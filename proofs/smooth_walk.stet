@@ -97,9 +97,14 @@ proof fn later_bits_are_ignored(walk: SmoothWalk, a: u8, b: u8, count: Int) {
   claim walk.after_bits(a, count) == walk.after_bits(b, count)
 }
 
-// The next bit of these values' stream, where the padding is zeros.
+// The next bit of these values' stream, where the padding is zeros. It can't call true_answer, as
+// an importer's proof doesn't assume that the values fit in the Ints that code takes.
 spec fn SmoothWalk.true_bit(self, values: [Int]) -> Bool {
-  values.size == @size() and not @is_complete() and @true_answer(values)
+  values.size == @size() and not @is_complete() and match @question {
+    :misses_both_ends => not @is_all_in(:lower, values) and not @is_all_in(:upper, values)
+    :misses_lower_half => not @is_all_in(:lower, values)
+    :misses_middle_half => not @is_all_in(:middle, values)
+  }
 }
 
 spec fn SmoothWalk.after_true_bits(self, values: [Int], count: Int) -> SmoothWalk {
