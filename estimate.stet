@@ -45,6 +45,13 @@ pub fn all_ones(digits: Digits) -> u64 {
   if digits == 64 { u64.max_value() } else { (u64(1) << digits) - 1 }
 }
 
+// This can't go in proofs/, since a claim on the type Walk uses it, and importers need those.
+pub spec fn ends_in_zeros(known: u64, count: Digits) -> Bool {
+  opaque
+
+  known & all_ones(count) == 0
+}
+
 pub fn with_digit(known: u64, plane: Plane, is_one: Bool) -> u64 { known | (u64(is_one) << plane) }
 
 // A value's magnitude except for its last `missing` digits, which are zeros in `known`. The sign

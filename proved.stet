@@ -1,6 +1,8 @@
 // The rules that take several calls to state. Each is a function that makes the real calls, and is
 // proved to return true for every input. This file has no "pub module" line, so the package's users
 // can't import it.
+//
+// allow(not-assumed): the lemmas here are about arrays that code can hold, and no user can cite one.
 
 must not panic
 
@@ -349,6 +351,7 @@ pub fn baseline_moves_each_interval(
   proof sharpen.prefixes_are_shifted(a, b, values, moved, shift, max_values, size)
   proof sharpen.prefix_holds_values(a, values, max_values, size)
   proof sharpen.prefix_holds_values(b, moved, max_values, size)
+  if size > b.bytes.size { return false }
   var of_a = Decoder.new(max_values), of_b = Decoder.new(max_values)
   of_a.push(a.bytes[..size])
   of_b.push(b.bytes[..size])

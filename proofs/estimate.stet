@@ -2,12 +2,6 @@
 
 part of estimate
 
-pub spec fn ends_in_zeros(known: u64, count: Digits) -> Bool {
-  opaque
-
-  known & all_ones(count) == 0
-}
-
 // Whether these digits are the earlier ones, with any number of others after them.
 pub spec fn Leading.extends(self, earlier: Leading) -> Bool {
   opaque

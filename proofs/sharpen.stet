@@ -48,7 +48,7 @@ proof fn milestones_keep_up(
   require stream.is_prefix_of(longer),
     start.header_size() <= stream.size,
     longer.size == stream.size + 1
-  require are_milestones(were, start, stream)
+  require are_milestones(were, start, stream), stream.size <= 1 << 48
 
   spec error_bound = walk_at(start, stream, stream.size).error_bound()
 
@@ -92,6 +92,7 @@ spec fn Encoded.header(self) -> AnyHeader? {
 
 // Whether each prefix leaves a walk that's true of the values, and only the whole completes it.
 pub spec fn Encoded.is_stream_of(self, values: [Int]) -> Bool {
+  if values.size > 1 << 48 { return false }
   head = @header() else return false
   start = AnyWalk.new(head, values.size)
   are_milestones(@milestones, start, @bytes)
@@ -203,6 +204,8 @@ pub proof fn pieces_join(decoder: Decoder, first: [u8], second: [u8]) {
 
 // Whatever the bytes are, the header alone settles whether there are values, and how many.
 pub proof fn header_decides(bytes: [u8], max_values: Size) {
+  require bytes.size <= 1 << 48
+
   spec fresh = Decoder.new(max_values)
   spec decoder = fresh.after(bytes)
   claim decoder.max_values == max_values

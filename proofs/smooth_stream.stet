@@ -129,6 +129,7 @@ internal proof fn smooth_cut_has_few_bits(
   }
 }
 
+// allow(not-assumed): it's about arrays that code can hold, and no user can cite it.
 internal proof fn header_gives_range(encoded: Encoded, values: [Int], max_values: Size, size: Int) {
   require encoded.is_smooth_stream_of(values), values.size <= min(max_values, 1 << 48)
   require smooth_header_size <= size <= encoded.bytes.size
