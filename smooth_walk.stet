@@ -118,7 +118,6 @@ pub fn SmoothWalk.write_byte(edit self, values: [Int]) -> u8 {
   for i in 0..8 {
     invariant self == (old self).after_bits(byte, i)
     invariant self == (old self).after_true_bits(values, i)
-    invariant if (old self).is_true_of(values) { @is_true_of(values) }
     invariant every earlier in 0..i {
       bit_of(byte, earlier) == (old self).after_true_bits(values, earlier).true_bit(values)
     }

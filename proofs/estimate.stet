@@ -71,8 +71,10 @@ pub proof fn compare_errors(a: Leading, b: Leading) {
     a.estimate().error_bound() <= b.estimate().error_bound()
   }
 
-  // Both errors have a closed form, and those are easy to compare.
+  // Each error has a closed form.
   error_of(a)
+
+  // And two of those are easy to compare.
   error_of(b)
 }
 

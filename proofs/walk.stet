@@ -28,10 +28,6 @@ pub proof fn intervals_narrow(later: Walk, earlier: Walk) {
 
 pub proof fn error_fits_planes(walk: Walk, planes: Digits) {
   claim if walk.planes_left <= planes { walk.error_bound() < 1 << planes }
-
-  prove every index in 0..walk.size() {
-    if walk.planes_left <= planes { walk.estimate_at(index).error_bound() < 1 << planes }
-  }
 }
 
 // Whether all that the walk knows is true of these values.
