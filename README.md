@@ -81,6 +81,30 @@ Once a viewer has refused a byte, it isn't complete and gives no exact array, wh
 
 So each packet has to be pushed once, and in order. **On a lossy link, the viewer has to put the packets in order itself, and stop at the first that's missing.** Packets aren't numbered, so that takes numbers from the link or from your own program. What came before the gap is a prefix, so its intervals hold.
 
+## In a strict program
+Your program can say `must not panic`, `must terminate` or both, whichever calls it uses, and needn't trust the package. Its release proves them of the package again, which takes about ten seconds the first time. Neither demand covers running out of memory.
+
+```stet
+must not panic
+must terminate
+
+import local/sharpen
+
+fn main() {
+  encoded = sharpen.encode_smooth([0, 900, -1250])
+  var decoder = sharpen.Decoder.new(max_values: 1_000_000)
+  decoder.push(encoded.bytes[..encoded.cut_for(100)])
+  if decoder.estimate_at(1) is some(shown) {
+    Console.print("between {shown.low} and {shown.high}")
+  }
+}
+```
+```text
+between 766 and 900
+```
+
+Your own lines have to meet the demands too. The first example's `values[5]` and the second's `panic` wouldn't.
+
 ## Plain or smooth?
 Choose a **smooth** stream if the values sit on a baseline, or change little from one to the next, or if the viewer needs their range first. Choose a **plain** one if they're mostly zero, or are noise around zero, or if the viewer was built before smooth streams, and would refuse one as `:not_a_stream`. The sender alone chooses, and the viewer's calls are the same.
 
@@ -153,7 +177,7 @@ For any bytes at all, even damaged ones:
 - The decoder's `error_bound()` is that of the worst estimate.
 - A decoder never holds more than `max_values` values.
 
-Every call is also proved to finish, and never to panic unless memory runs out, so no rule rests on a check at run time.
+Every call is also proved to finish, and never to panic unless memory runs out, so no rule rests on a check at run time. Your own program can demand both (see In a strict program).
 
 ## Where the proofs stop
 - They don't cover running out of memory. If `max_values` is more than the machine can hold, a hostile or damaged header can end the program.
@@ -170,4 +194,6 @@ Every call is also proved to finish, and never to panic unless memory runs out, 
 - That a smooth header doesn't read as a plain one, which is why an older viewer refuses it.
 - That the bits which pad the last byte are zeros, and are ignored when they're read.
 - That `error_bound()` and a small push stay cheap in a large array. test/large.stet calls both for every byte, against a loose deadline. In a smooth stream that's an average, since a byte that moves a long region passes over its values.
+- That a separate program releases with either demand or both. test/importers.sh releases one that makes every call. slow/publish.sh, which `stet test` doesn't run, checks that publishing lists no errors or warnings.
+- That a lost or repeated packet is refused in the cases of tests/refusals.tests. It isn't always.
 - The wording of each refusal's message.
