@@ -1,11 +1,4 @@
-// This is more than any test's array. With no limit, a damaged header could fill the memory.
-const max_values = 100_000
-
-fn decoded(bytes: [u8]) -> Decoder {
-  var decoder = Decoder.new(max_values)
-  decoder.push(bytes)
-  decoder
-}
+import ./tests/helpers { decoded, max_values, smooth_header_of }
 
 test "a stream, worked by hand" {
   bytes = encode([0, 1, -5, 0]).bytes
@@ -201,10 +194,6 @@ test "the decoder's error bound is that of its worst estimate" (values: List<Int
     worst = decoder.estimates().map(all => all.map(one => one.error_bound()).max() else 0)
     expect decoder.error_bound() == worst
   }
-}
-
-fn smooth_header_of(value_count: u64, low: Int, high: Int) -> List<u8> {
-  concat(["SM1", value_count.be_bytes(), u64.wrap(low).be_bytes(), u64.wrap(high).be_bytes()])
 }
 
 test "a smooth stream, worked by hand" {

@@ -1,4 +1,5 @@
 import ./header { Header, header_size }
+import ./tests/helpers { smooth_header_of }
 
 test "a smooth header, worked by hand" {
   expect SmoothHeader.describing([7, 258, -2]).bytes() == concat([
@@ -21,9 +22,7 @@ test "another format or another version is refused" {
 }
 
 fn is_accepted(value_count: u64, low: Int, high: Int) -> Bool {
-  bytes =
-    concat(["SM1", value_count.be_bytes(), u64.wrap(low).be_bytes(), u64.wrap(high).be_bytes()])
-  SmoothHeader.parse(bytes) is not none
+  SmoothHeader.parse(smooth_header_of(value_count, low, high)) is not none
 }
 
 test "a range that no array of that size has is refused" {

@@ -1,15 +1,11 @@
 // Sends both kinds of stream in whole packets, through the public interface alone.
 import sharpen { Decoder, Encoded, Estimate, encode, encode_smooth, smooth_header_size }
-
-const spikes: List<Int> = [0, 0, 0, 0, 900, -1250, 37, 0]
-const readings: List<Int> = [101_325, 101_300, 101_350, 101_310]
-
-fn zeros(count: Size) -> List<u8> { List.filled(count, u8(0)) }
+import ./helpers { max_values, pressure, readings, spikes, zeros }
 
 // Returns a viewer that has taken the packets one at a time.
 fn received(encoded: Encoded, tolerance: u64, packet_size: Size) -> Decoder {
   packets = encoded.packets_for(tolerance, packet_size) else panic("the size is allowed")
-  var decoder = Decoder.new(1_000_000)
+  var decoder = Decoder.new(max_values)
   for packet in packets.chunks(packet_size) { decoder.push(packet) }
   decoder
 }
@@ -74,7 +70,7 @@ test "a packet size outside 1 to 65,535 has no answer" {
 }
 
 test "pressure" {
-  values = List.filled_by(262_144, i => 100_000 + (i / 6 % 6000 - 3000).abs() + i * i % 1009 % 5)
+  values = pressure()
   encoded = encode_smooth(values)
   expect encoded.packets_for(300, 25) == copy encoded.bytes[..175]
   expect received(encoded, 300, 25).error_bound() == 188

@@ -1,14 +1,6 @@
 // What a viewer is left with once it has refused a byte, through the public interface alone.
 import sharpen { Decoder, Estimate, ValueRange, encode, encode_smooth }
-
-const spikes: List<Int> = [0, 0, 0, 0, 900, -1250, 37, 0]
-const readings: List<Int> = [101_325, 101_300, 101_350, 101_310]
-
-fn decoded(bytes: [u8]) -> Decoder {
-  var decoder = Decoder.new(1_000_000)
-  decoder.push(bytes)
-  decoder
-}
+import ./helpers { decoded, pressure, readings, spikes, zeros }
 
 fn expect_no_exact_array(decoder: Decoder) {
   expect decoder.exact_values() is none
@@ -26,12 +18,12 @@ test "a repeated packet leaves no exact array" {
 test "nor does a sender that starts again" {
   stream = encode(spikes).bytes
   var decoder = decoded(stream[..16])
-  expect decoder.push(stream + List.filled(6, u8(0))) fails :bytes_after_end
+  expect decoder.push(stream + zeros(6)) fails :bytes_after_end
   expect_no_exact_array(decoder)
 }
 
 test "pressure is exact with its second packet once, and not if that's lost or repeated" {
-  values = List.filled_by(262_144, i => 100_000 + (i / 6 % 6000 - 3000).abs() + i * i % 1009 % 5)
+  values = pressure()
   bytes = encode_smooth(values).packets_for(0, 1200) else panic("the size is allowed")
   expect bytes.size == 141 * 1200
 

@@ -1,15 +1,6 @@
 // The sizes and answers that smooth streams have to meet, through the public interface alone.
 import sharpen { Decoder, Encoded, Estimate, ValueRange, encode_smooth, smooth_header_size }
-
-const long = 262_144
-
-fn jitter(i: Int) -> Int { i * i % 1009 % 5 }
-
-fn decoded(bytes: [u8]) -> Decoder {
-  var decoder = Decoder.new(1_000_000)
-  decoder.push(bytes)
-  decoder
-}
+import ./helpers { decoded, jitter, long, pressure, readings }
 
 // Encodes the values, and checks that the complete stream gives them back.
 fn round_trip(values: [Int]) -> Encoded {
@@ -22,7 +13,7 @@ fn after_header(encoded: Encoded) -> Decoder { decoded(encoded.bytes[..smooth_he
 
 test "the header gives the range, and nothing comes before it" {
   expect smooth_header_size <= 32
-  encoded = round_trip([101_325, 101_300, 101_350, 101_310])
+  encoded = round_trip(readings)
   early = decoded(encoded.bytes[..smooth_header_size - 1])
   expect early.size() is none and early.range() is none and early.estimates() is none
 
@@ -64,10 +55,6 @@ test "the empty array is just the header, and has no range" {
   bytes = round_trip([]).bytes
   expect bytes.size == smooth_header_size
   expect decoded(bytes).is_complete() and decoded(bytes).range() is none
-}
-
-fn pressure() -> List<Int> {
-  List.filled_by(long, i => 100_000 + (i / 6 % 6000 - 3000).abs() + jitter(i))
 }
 
 test "pressure" {
