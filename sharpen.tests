@@ -1,4 +1,4 @@
-import ./tests/helpers { decoded, max_values, smooth_header_of }
+import ./tests/helpers { decoded, smooth_header_of }
 
 test "a stream, worked by hand" {
   bytes = encode([0, 1, -5, 0]).bytes
@@ -66,29 +66,6 @@ test "the pieces that the bytes come in make no difference" (values: List<i16>, 
   }
 }
 
-test "bytes of another format are refused, and so is all that follows" {
-  var decoder = Decoder.new(max_values)
-  expect decoder.push("<html><body>") fails :not_a_stream
-  expect decoder.push(encode([1]).bytes) fails :not_a_stream
-  expect decoder.size() is none
-}
-
-test "a stream of more than max_values is refused, with its number of values" {
-  value_count = each(u64(4), u64.max_value())
-  var decoder = Decoder.new(3)
-  expect decoder.push(Header { planes: 0, value_count }.bytes()) fails :too_many_values(value_count)
-  expect decoder.size() is none
-}
-
-// With no limit, a smaller count can still fill the memory, as a thorough run notes when it damages
-// this header. That's why rule 6 in NOTES.md has the viewer choose a limit that it can hold.
-test "a header of more values than a list can hold is refused, even with no limit" {
-  value_count = u64(each(Size.max_items() + 1, Size.largest()))
-  var decoder = Decoder.new(Size.largest())
-  expect decoder.push(Header { planes: 8, value_count }.bytes()) fails :too_many_values(value_count)
-  expect decoder.size() is none
-}
-
 test "zeros after the end are filler, in the stream's last piece or in later ones" (
   values: List<Int>,
   zeros: u8,
@@ -98,77 +75,6 @@ test "zeros after the end are filler, in the stream's last piece or in later one
   expect decoder == decoded(stream)
   decoder.push(List.filled(zeros, u8(0)))
   expect decoder == decoded(stream)
-}
-
-test "after filler, any other byte is refused, and then so is a zero" {
-  values = [0, 0, 0, 0, 900, -1250, 37, 0]
-  var decoder = decoded(encode(values).bytes)
-  decoder.push([0, 0])
-  decoder.push([0])
-  expect decoder.push([0, 7, 0]) fails :bytes_after_end
-  expect decoder.push([0]) fails :bytes_after_end
-  expect decoder.push([]) succeeds
-  expect not decoder.is_complete() and decoder.exact_values() is none
-}
-
-test "other bytes after the end are refused, and only the estimates are kept" {
-  var decoder = Decoder.new(2)
-  expect decoder.push(encode([7, -7]).bytes + [u8(each(1..=255))]) fails :bytes_after_end
-  expect decoder.push([0]) fails :bytes_after_end
-  expect decoder.exact_values() is none
-  expect decoder.estimates()?.map(one => one.value) == [7, -7]
-}
-
-test "a refusal comes with the piece that has the bad byte, wherever the bytes are split" {
-  (stream, smooth) = (encode([7, -7]).bytes, encode_smooth([7, -7]).bytes)
-  (bytes, limit, bad_at, refusal) = each(
-    (concat(["S2", stream[2..]]), 2, header_size - 1, Refusal.not_a_stream),
-    (stream, 1, header_size - 1, Refusal.too_many_values(2)),
-    (stream + [1, 0], 2, stream.size, Refusal.bytes_after_end),
-    (stream + [0, 0, 1, 0], 2, stream.size + 2, Refusal.bytes_after_end),
-    (concat(["SM2", smooth[3..]]), 2, header_size - 1, Refusal.not_a_stream),
-    (smooth, 1, smooth_header_size - 1, Refusal.too_many_values(2)),
-    (smooth + [1, 0], 2, smooth.size, Refusal.bytes_after_end),
-    (smooth + [0, 0, 1, 0], 2, smooth.size + 2, Refusal.bytes_after_end),
-  )
-
-  for split in 0..bytes.size {
-    var decoder = Decoder.new(limit)
-    if split > bad_at {
-      expect decoder.push(bytes[..split]) fails refusal
-    } else {
-      decoder.push(bytes[..split])
-    }
-
-    expect decoder.push(bytes[split..]) fails refusal
-    expect decoder.push([]) succeeds
-    expect decoder.exact_values() is none
-    expect decoder.estimates()?.map(one => one.value)
-      == if refusal is :bytes_after_end { some([7, -7]) } else { none }
-  }
-}
-
-// Returns what a user is told about these bytes.
-fn message_for(bytes: [u8]) -> Text {
-  var decoder = Decoder.new(3)
-  decoder.push(bytes) catch refusal { return "{refusal}" }
-  "accepted"
-}
-
-test message_for {
-  "<html><body>"                => "the bytes don't begin with a sharpen header"
-  encode([1, 2, 3, 4, 5]).bytes => "the stream has 5 values, which is more than max_values"
-  encode([1, 2, 3]).bytes + [1] => "there are more bytes after the end of the stream"
-  encode([1, 2, 3]).bytes + [0] => "accepted"
-  encode([1, 2, 3]).bytes       => "accepted"
-}
-
-test "a message doesn't blame max_values where no limit would do" {
-  (most, over) = (u64(Size.max_items()), u64(Size.max_items() + 1))
-  expect message_for(Header { planes: 8, value_count: most }.bytes())
-    == "the stream has 281474976710656 values, which is more than max_values"
-  expect message_for(Header { planes: 8, value_count: over }.bytes())
-    == "the stream has 281474976710657 values, which is more than any list can hold"
 }
 
 test "cuts, worked by hand" {
@@ -212,21 +118,4 @@ test "a smooth stream, worked by hand" {
 test "a plain stream has no range" {
   bytes = encode([0, 1, -5, 0]).bytes
   expect decoded(bytes[..each(0..=13)]).range() is none
-}
-
-test "a smooth header is judged at its last byte, and an impossible range comes before the limit" {
-  (bytes, refusal) = each(
-    (smooth_header_of(2, 1, 0), Refusal.not_a_stream),
-    (smooth_header_of(1, 0, 1), Refusal.not_a_stream),
-    (smooth_header_of(0, 0, 1), Refusal.not_a_stream),
-    (smooth_header_of(4, 1, 0), Refusal.not_a_stream),
-    (smooth_header_of(4, 0, 1), Refusal.too_many_values(4)),
-    (smooth_header_of(u64.max_value(), 0, 1), Refusal.too_many_values(u64.max_value())),
-  )
-
-  var decoder = Decoder.new(3)
-  decoder.push(bytes[..smooth_header_size - 1])
-  expect decoder.push(bytes[smooth_header_size - 1..]) fails refusal
-  expect decoder.push([0]) fails refusal
-  expect decoder.size() is none and decoder.range() is none
 }

@@ -27,7 +27,11 @@ pub fn decoded(bytes: [u8]) -> Decoder {
 
 pub fn zeros(count: Size) -> List<u8> { List.filled(count, u8(0)) }
 
-// Writes a header without the package's code, so its range can be an impossible one.
+// These two write a header without the package's code, so it can be one that no encoder would.
+pub fn plain_header_of(planes: u8, value_count: u64) -> List<u8> {
+  concat(["S1", [planes], value_count.be_bytes()])
+}
+
 pub fn smooth_header_of(value_count: u64, low: Int, high: Int) -> List<u8> {
   concat(["SM1", value_count.be_bytes(), u64.wrap(low).be_bytes(), u64.wrap(high).be_bytes()])
 }
