@@ -1,6 +1,6 @@
 // Sends both kinds of stream in whole packets, through the public interface alone.
 import sharpen { Decoder, Encoded, Estimate, encode, encode_smooth, smooth_header_size }
-import ./helpers { max_values, pressure, readings, spikes, zeros }
+import ./helpers { decoded, max_values, pressure, readings, spikes, zeros }
 
 // Returns a viewer that has taken the packets one at a time.
 fn received(encoded: Encoded, tolerance: u64, packet_size: Size) -> Decoder {
@@ -62,6 +62,17 @@ test "a zero that ends the stream isn't taken for filler" {
   expect decoder.estimate_at(0) == Estimate { value: 1031, low: 1024, high: 1039 }
   decoder.push(packets[12..])
   expect decoder.exact_values() == [1024]
+}
+
+test "zeros after the end are filler, in the stream's last piece or in later ones" (
+  values: List<Int>,
+  count: u8,
+) {
+  stream = each(encode(values), encode_smooth(values)).bytes
+  var decoder = decoded(stream + zeros(count))
+  expect decoder == decoded(stream)
+  decoder.push(zeros(count))
+  expect decoder == decoded(stream)
 }
 
 test "a packet size outside 1 to 65,535 has no answer" {

@@ -1,11 +1,12 @@
 // Checks the rules in NOTES.md at every prefix of both kinds of stream, through the public
 // interface alone.
 import random
-import sharpen { Decoder, Encoded, Estimate, ValueRange }
+import sharpen { Decoder, Encoded, Estimate, ValueRange, encode, encode_smooth, smooth_header_size }
+import ./helpers { decoded }
 
 fn check_rules(values: [Int]) {
-  check_stream(sharpen.encode(values), values)
-  check_stream(sharpen.encode_smooth(values), values)
+  check_stream(encode(values), values)
+  check_stream(encode_smooth(values), values)
 }
 
 fn check_stream(encoded: Encoded, values: [Int]) {
@@ -78,6 +79,40 @@ test "runs of values of unlike sizes" (seed: u64) {
   check_rules(values)
 }
 
+test "the complete stream restores the array" (values: List<Int>) {
+  expect decoded(each(encode(values), encode_smooth(values)).bytes).exact_values() == values
+}
+
+test "a cut is the shortest prefix that meets the tolerance" (values: List<i16>, tolerance: u16) {
+  array = values.map(value => Int(value))
+  encoded = each(encode(array), encode_smooth(array))
+  cut = encoded.cut_for(tolerance)
+  expect decoded(encoded.bytes[..cut]).error_bound() is some(bound) and bound <= tolerance
+  if decoded(encoded.bytes[..cut - 1]).error_bound() is some(bound) { expect bound > tolerance }
+}
+
+test "the decoder's error bound is that of its worst estimate" (values: List<Int>) {
+  var decoder = Decoder.new(values.size)
+  for byte in each(encode(values), encode_smooth(values)).bytes {
+    decoder.push([byte])
+    worst = decoder.estimates().map(all => all.map(one => one.error_bound()).max() else 0)
+    expect decoder.error_bound() == worst
+  }
+}
+
+test "the pieces that the bytes come in make no difference" (values: List<i16>, sizes: List<u8>) {
+  array = values.map(value => Int(value))
+  bytes = each(encode(array), encode_smooth(array)).bytes
+  var decoder = Decoder.new(values.size), at = 0
+  for size in sizes {
+    end = min(at + size % 16, bytes.size)
+    decoder.push(bytes[at..end])
+    expect decoder.estimates() == decoded(bytes[..end]).estimates()
+    expect decoder.is_complete() == (end == bytes.size)
+    at = end
+  }
+}
+
 test "bytes that no encoder wrote never widen an interval" (size: u8, planes: u8, body: List<u8>) {
   var decoder = Decoder.new(size), is_overrun = false
   decoder.push(['S', '1', 64 - planes % 65, 0, 0, 0, 0, 0, 0, 0, size])
@@ -100,7 +135,7 @@ test "nor leave a smooth stream's range" (size: u8, a: Int, b: Int, body: List<u
   range = ValueRange { low: min(a, b), high: max(a, b) }
   values = List.filled(size, range.low) + [range.low, range.high]
   var decoder = Decoder.new(values.size), is_overrun = false
-  decoder.push(sharpen.encode_smooth(values).bytes[..sharpen.smooth_header_size])
+  decoder.push(encode_smooth(values).bytes[..smooth_header_size])
   for byte in body {
     before = decoder.estimates() else panic("the header has arrived")
     is_overrun = is_overrun or (decoder.is_complete() and byte != 0)
@@ -116,37 +151,4 @@ test "nor leave a smooth stream's range" (size: u8, a: Int, b: Int, body: List<u
     expect decoder.range() == range
     for one in after { expect range.low <= one.low and one.high <= range.high }
   }
-}
-
-test "a baseline moves a smooth stream's intervals, and changes no cut" (
-  small: List<i16>,
-  shift: i32,
-) {
-  values = small.map(value => Int(value))
-  (encoded, moved) =
-    (sharpen.encode_smooth(values), sharpen.encode_smooth(values.map(value => value + shift)))
-  expect moved.bytes.size == encoded.bytes.size
-
-  var decoder = Decoder.new(values.size), of_moved = Decoder.new(values.size)
-  for at, byte in encoded.bytes {
-    decoder.push([byte])
-    of_moved.push([moved.bytes[at]])
-    expect of_moved.estimates()?.map(one => (one.low, one.high))
-      == decoder.estimates()?.map(one => (one.low + shift, one.high + shift))
-    if decoder.error_bound() is some(bound) {
-      expect moved.cut_for(bound) == encoded.cut_for(bound)
-    }
-  }
-}
-
-test "a smooth stream takes at most two bits more than the range's digits" (values: List<Int>) {
-  digits = u64(i128(values.max() else 0) - (values.min() else 0)).bit_width()
-  expect sharpen.encode_smooth(values).bytes.size
-    <= sharpen.smooth_header_size + (values.size * (digits + 2)).ceil_div(8)
-}
-
-test "and values that leap from end to end take all but two of those bits" {
-  values = List.filled_by(1000, i => i % 2 * 255)
-  expect sharpen.encode_smooth(values).bytes.size
-    == sharpen.smooth_header_size + (1000 * (8 + 2) - 2).ceil_div(8)
 }

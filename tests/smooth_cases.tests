@@ -1,6 +1,6 @@
 // The sizes and answers that smooth streams have to meet, through the public interface alone.
 import sharpen { Decoder, Encoded, Estimate, ValueRange, encode_smooth, smooth_header_size }
-import ./helpers { decoded, jitter, long, pressure, readings }
+import ./helpers { decoded, jitter, long, pressure, readings, smooth_header_of }
 
 // Encodes the values, and checks that the complete stream gives them back.
 fn round_trip(values: [Int]) -> Encoded {
@@ -10,6 +10,19 @@ fn round_trip(values: [Int]) -> Encoded {
 }
 
 fn after_header(encoded: Encoded) -> Decoder { decoded(encoded.bytes[..smooth_header_size]) }
+
+test "a smooth stream, worked by hand" {
+  // smooth_walk.tests explains these answers.
+  bytes = smooth_header_of(4, 10, 17) + [0b11110110, 0b01100111, 0b01_000000]
+
+  expect decoded(bytes[..26]).estimates() is none and decoded(bytes[..26]).range() is none
+  expect decoded(bytes[..27]).estimate_at(2) == Estimate { value: 13, low: 10, high: 17 }
+  expect decoded(bytes[..28]).estimate_at(2) == Estimate { value: 13, low: 12, high: 15 }
+  expect decoded(bytes[..29]).estimate_at(2) == Estimate { value: 13, low: 13, high: 14 }
+  expect decoded(bytes[..29]).exact_values() is none
+  expect decoded(bytes).exact_values() == [10, 17, 13, 14]
+  expect decoded(bytes[..each(27..=30)]).range() == ValueRange { low: 10, high: 17 }
+}
 
 test "the header gives the range, and nothing comes before it" {
   expect smooth_header_size <= 32
@@ -122,4 +135,35 @@ test "noise" {
   encoded = round_trip(List.filled_by(long, i => i.pow(3) % 65_521 - 32_760))
   expect after_header(encoded).range() == ValueRange { low: -32_760, high: 32_760 }
   expect encoded.bytes.size - smooth_header_size <= 589_824
+}
+
+test "a baseline moves a smooth stream's intervals, and changes no cut" (
+  small: List<i16>,
+  shift: i32,
+) {
+  values = small.map(value => Int(value))
+  (encoded, moved) = (encode_smooth(values), encode_smooth(values.map(value => value + shift)))
+  expect moved.bytes.size == encoded.bytes.size
+
+  var decoder = Decoder.new(values.size), of_moved = Decoder.new(values.size)
+  for at, byte in encoded.bytes {
+    decoder.push([byte])
+    of_moved.push([moved.bytes[at]])
+    expect of_moved.estimates()?.map(one => (one.low, one.high))
+      == decoder.estimates()?.map(one => (one.low + shift, one.high + shift))
+    if decoder.error_bound() is some(bound) {
+      expect moved.cut_for(bound) == encoded.cut_for(bound)
+    }
+  }
+}
+
+test "a smooth stream takes at most two bits more than the range's digits" (values: List<Int>) {
+  digits = u64(i128(values.max() else 0) - (values.min() else 0)).bit_width()
+  expect encode_smooth(values).bytes.size
+    <= smooth_header_size + (values.size * (digits + 2)).ceil_div(8)
+}
+
+test "and values that leap from end to end take all but two of those bits" {
+  values = List.filled_by(1000, i => i % 2 * 255)
+  expect encode_smooth(values).bytes.size == smooth_header_size + (1000 * (8 + 2) - 2).ceil_div(8)
 }

@@ -1,6 +1,5 @@
-// A slow, recursive encoder of smooth streams that shares no code with the package, as plain.tests
-// is for plain ones. It notes when each interval is halved, which settles what a prefix has to
-// give.
+// A slow, recursive model of smooth streams that shares no code with the package. It notes when
+// each interval is halved, which settles a prefix's intervals.
 import random
 import sharpen
 

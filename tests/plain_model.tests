@@ -1,6 +1,6 @@
-// A slow, recursive encoder that shares no code with the package. The real encoder and decoder take
-// the same walk, so a round trip alone wouldn't notice if that walk strayed from the format. It
-// also notes when each digit is sent, which settles the intervals that a prefix has to give.
+// A slow, recursive model of plain streams that shares no code with the package. The real encoder
+// and decoder take the same walk, so a round trip alone wouldn't notice if that walk strayed from
+// the format. The model also notes when each digit is sent, which settles a prefix's intervals.
 import random
 import sharpen
 
@@ -63,7 +63,7 @@ fn count_planes(values: [Int]) -> Int {
   planes
 }
 
-fn plain_planes(values: [Int]) -> List<Plane> {
+fn model_planes(values: [Int]) -> List<Plane> {
   var planes = List<Plane>(), regions: List<Region> = [Region { start: 0, end: values.size }]
   for digit in reverse 0..count_planes(values) {
     var plane = Plane { values, weight: i128(1) << digit }
@@ -75,12 +75,12 @@ fn plain_planes(values: [Int]) -> List<Plane> {
   planes
 }
 
-fn plain_bits(values: [Int]) -> List<Bool> { plain_planes(values).flat_map(plane => plane.bits) }
+fn model_bits(values: [Int]) -> List<Bool> { model_planes(values).flat_map(plane => plane.bits) }
 
-fn plain_encode(values: [Int]) -> List<u8> {
+fn model_encode(values: [Int]) -> List<u8> {
   var bytes: List<u8> = ['S', '1', u8(count_planes(values))]
   bytes.extend(u64(values.size).be_bytes())
-  for at, bit in plain_bits(values) {
+  for at, bit in model_bits(values) {
     if at % 8 == 0 { bytes.push(0) }
     if bit { bytes[bytes.size - 1] |= u8(128) >> (at % 8) }
   }
@@ -88,8 +88,8 @@ fn plain_encode(values: [Int]) -> List<u8> {
   bytes
 }
 
-test "the encoder matches the plain one" (values: List<Int>) {
-  expect sharpen.encode(values).bytes == plain_encode(values)
+test "a plain stream's bytes are the model's" (values: List<Int>) {
+  expect sharpen.encode(values).bytes == model_encode(values)
 }
 
 // Its density is anywhere from one value in 128 to all of them.
@@ -101,13 +101,13 @@ fn long_array(seed: u64) -> List<Int> {
 
 test "and does on long arrays, from sparse to dense" (seed: u64) {
   values = long_array(seed)
-  expect sharpen.encode(values).bytes == plain_encode(values)
+  expect sharpen.encode(values).bytes == model_encode(values)
 }
 
 test "the bits that pad the last byte are ignored, whatever they are" (values: List<i16>) {
   array = values.map(value => Int(value))
-  stream = plain_encode(array)
-  padding_size = (-plain_bits(array).size).floor_mod(8)
+  stream = model_encode(array)
+  padding_size = (-model_bits(array).size).floor_mod(8)
   for padding in 0..1 << padding_size {
     var decoder = sharpen.Decoder.new(array.size)
     decoder.push(stream[..stream.size - 1])
@@ -128,7 +128,7 @@ fn count_missing(planes: [Plane], index: Int, bit_count: Int) -> Int {
 }
 
 // Returns the lowest and the highest that a value could be, without its last digits.
-fn plain_interval(value: Int, missing: Int) -> (i128, i128) {
+fn model_interval(value: Int, missing: Int) -> (i128, i128) {
   if missing == 64 { return (Int.min_value(), Int.max_value()) }
   step = i128(1) << missing
   nearest = magnitude(value) / step * step
@@ -139,16 +139,16 @@ fn plain_interval(value: Int, missing: Int) -> (i128, i128) {
 }
 
 fn check_intervals(values: [Int]) {
-  planes = plain_planes(values)
+  planes = model_planes(values)
   var decoder = sharpen.Decoder.new(values.size)
-  for at, byte in plain_encode(values) {
+  for at, byte in model_encode(values) {
     decoder.push([byte])
     bit_count = 8 * (at + 1 - sharpen.header_size)
     if bit_count < 0 { continue }
     for index, value in values {
       shown = decoder.estimate_at(index) else panic("the header has arrived")
       missing = count_missing(planes, index, bit_count)
-      expect (i128(shown.low), i128(shown.high)) == plain_interval(value, missing)
+      expect (i128(shown.low), i128(shown.high)) == model_interval(value, missing)
     }
   }
 }
