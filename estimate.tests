@@ -33,6 +33,6 @@ test "a value is inside the interval of its leading digits" (value: Int, missing
   check_leading_digits(value, missing)
 }
 
-test "so are the lowest and highest Ints" {
+test "the lowest and highest Ints are inside the intervals of their leading digits" {
   check_leading_digits(each(Int.min_value(), Int.min_value() + 1, Int.max_value()), each(0..=64))
 }

@@ -15,7 +15,7 @@ test "a smooth header reads back" (values: List<Int>) {
   expect SmoothHeader.parse(written.bytes()) == written
 }
 
-test "another format or another version is refused" {
+test "a smooth header with another format or another version is refused" {
   var bytes = SmoothHeader.describing([1, 2]).bytes()
   bytes[each(0, 1, 2)] += 1
   expect SmoothHeader.parse(bytes) is none

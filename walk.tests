@@ -4,7 +4,7 @@ fn answers(values: [Int], planes: Digits) -> List<u8> {
   bytes
 }
 
-test "the answers, worked by hand" {
+test "a plain walk's answers, worked by hand" {
   // The plane of fours: a 1 in the array (1), none in the first two (0), one in the third (1),
   // which is negative (1), and none in the fourth (0).
   // The plane of twos: none in the first two (0), the third's digit (0), none in the fourth (0).
@@ -26,7 +26,7 @@ test "the values before the cursor are a plane ahead" {
   expect walk.estimate_at(3) == Estimate { value: 0, low: -7, high: 7 }
 }
 
-test "a walk that reads the answers learns the values" (values: List<Int>) {
+test "a plain walk that reads the answers learns the values" (values: List<Int>) {
   var walk = Walk.new(values.size, 64)
   for byte in answers(values, 64) { walk.read_byte(byte) }
 

@@ -80,7 +80,7 @@ test "a packet size outside 1 to 65,535 has no answer" {
   expect encoded.packets_for(0, each(0, 65_536, -1, Int.min_value(), Int.max_value())) is none
 }
 
-test "pressure" {
+test "pressure meets its tolerance in small packets, and is restored in large ones" {
   values = pressure()
   encoded = encode_smooth(values)
   expect encoded.packets_for(300, 25) == copy encoded.bytes[..175]

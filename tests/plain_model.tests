@@ -99,12 +99,12 @@ fn long_array(seed: u64) -> List<Int> {
   List.filled_by(rng.below(600), _ => if rng.below(gap) == 0 { rng.below(999) - 499 } else { 0 })
 }
 
-test "and does on long arrays, from sparse to dense" (seed: u64) {
+test "a plain stream's bytes are the model's for long arrays, from sparse to dense" (seed: u64) {
   values = long_array(seed)
   expect sharpen.encode(values).bytes == model_encode(values)
 }
 
-test "the bits that pad the last byte are ignored, whatever they are" (values: List<i16>) {
+test "the bits that pad a plain stream's last byte are ignored" (values: List<i16>) {
   array = values.map(value => Int(value))
   stream = model_encode(array)
   padding_size = (-model_bits(array).size).floor_mod(8)
@@ -153,10 +153,14 @@ fn check_intervals(values: [Int]) {
   }
 }
 
-test "each interval shows every digit that has come" (values: List<Int>) { check_intervals(values) }
+test "plain intervals show every digit that has come" (values: List<Int>) {
+  check_intervals(values)
+}
 
-test "and does in long arrays" (seed: u64) { check_intervals(long_array(seed)) }
+test "plain intervals show every digit that has come, in long arrays" (seed: u64) {
+  check_intervals(long_array(seed))
+}
 
-test "and does beside the ends of the range" {
+test "plain intervals show every digit that has come, beside the ends of the Ints" {
   check_intervals([0, 5, each(Int.min_value(), Int.min_value() + 1, Int.max_value()), -5, 0])
 }

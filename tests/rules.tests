@@ -2,7 +2,7 @@
 // interface alone.
 import random
 import sharpen { Decoder, Encoded, Estimate, ValueRange, encode, encode_smooth, smooth_header_size }
-import ./helpers { decoded }
+import ./helpers { decoded, plain_header_of }
 
 fn check_rules(values: [Int]) {
   check_stream(encode(values), values)
@@ -46,13 +46,13 @@ fn worst_error(shown: [Estimate]) -> u64 {
   u64(worst)
 }
 
-test "generated arrays" (values: List<Int>) { check_rules(values) }
+test "the rules hold for generated arrays" (values: List<Int>) { check_rules(values) }
 
-test "every array of four values from -3 to 3" {
+test "the rules hold for every array of four values from -3 to 3" {
   for n in 0..7.pow(4) { check_rules(List.filled_by(4, i => n / 7.pow(i) % 7 - 3)) }
 }
 
-test "the ends of the range" {
+test "the rules hold at the ends of the Ints" {
   ends = [Int.min_value(), Int.min_value() + 1, -1, 0, Int.max_value()]
   for a in ends {
     check_rules(List.filled(20, a))
@@ -60,7 +60,7 @@ test "the ends of the range" {
   }
 }
 
-test "one value among zeros, at every place in arrays of every small size" {
+test "the rules hold for one value among zeros, at every place in arrays of every small size" {
   for size in 1..=34 {
     for at in 0..size {
       check_rules(List.filled_by(size, i => if i == at { -9 } else { 0 }))
@@ -69,7 +69,7 @@ test "one value among zeros, at every place in arrays of every small size" {
 }
 
 // Generated lists are short, and seldom have long runs of zeros or of large values.
-test "runs of values of unlike sizes" (seed: u64) {
+test "the rules hold for runs of values of unlike sizes" (seed: u64) {
   var rng = random.new(seed), values = List<Int>()
   for _ in 0..5 {
     reach = (1 << (3 * rng.below(4))) - 1
@@ -113,33 +113,14 @@ test "the pieces that the bytes come in make no difference" (values: List<i16>, 
   }
 }
 
-test "bytes that no encoder wrote never widen an interval" (size: u8, planes: u8, body: List<u8>) {
-  var decoder = Decoder.new(size), is_overrun = false
-  decoder.push(['S', '1', 64 - planes % 65, 0, 0, 0, 0, 0, 0, 0, size])
+// Pushes any bytes after a header, one at a time. The range is the header's, if it has one.
+fn check_damaged(header: [u8], size: Size, range: ValueRange?, body: [u8]) {
+  var decoder = Decoder.new(size), is_refused = false
+  decoder.push(header)
   for byte in body {
     before = decoder.estimates() else panic("the header has arrived")
-    is_overrun = is_overrun or (decoder.is_complete() and byte != 0)
-    if is_overrun {
-      expect decoder.push([byte]) fails :bytes_after_end
-    } else {
-      decoder.push([byte])
-    }
-
-    after = decoder.estimates() else panic("the header has arrived")
-    check_no_wider(before, after)
-    expect decoder.error_bound() == worst_error(after)
-  }
-}
-
-test "nor leave a smooth stream's range" (size: u8, a: Int, b: Int, body: List<u8>) {
-  range = ValueRange { low: min(a, b), high: max(a, b) }
-  values = List.filled(size, range.low) + [range.low, range.high]
-  var decoder = Decoder.new(values.size), is_overrun = false
-  decoder.push(encode_smooth(values).bytes[..smooth_header_size])
-  for byte in body {
-    before = decoder.estimates() else panic("the header has arrived")
-    is_overrun = is_overrun or (decoder.is_complete() and byte != 0)
-    if is_overrun {
+    is_refused = is_refused or (decoder.is_complete() and byte != 0)
+    if is_refused {
       expect decoder.push([byte]) fails :bytes_after_end
     } else {
       decoder.push([byte])
@@ -149,6 +130,23 @@ test "nor leave a smooth stream's range" (size: u8, a: Int, b: Int, body: List<u
     check_no_wider(before, after)
     expect decoder.error_bound() == worst_error(after)
     expect decoder.range() == range
-    for one in after { expect range.low <= one.low and one.high <= range.high }
+    if range is some(ends) {
+      for one in after { expect ends.low <= one.low and one.high <= ends.high }
+    }
   }
+}
+
+test "damaged bytes never widen a plain stream's intervals" (size: u8, planes: u8, body: List<u8>) {
+  check_damaged(plain_header_of(64 - planes % 65, size), size, none, body)
+}
+
+test "damaged bytes never widen a smooth stream's intervals, or lead outside its range" (
+  size: u8,
+  a: Int,
+  b: Int,
+  body: List<u8>,
+) {
+  range = ValueRange { low: min(a, b), high: max(a, b) }
+  values = List.filled(size, range.low) + [range.low, range.high]
+  check_damaged(encode_smooth(values).bytes[..smooth_header_size], values.size, range, body)
 }

@@ -70,7 +70,7 @@ test "the empty array is just the header, and has no range" {
   expect decoded(bytes).is_complete() and decoded(bytes).range() is none
 }
 
-test "pressure" {
+test "pressure stays under its set sizes" {
   encoded = round_trip(pressure())
   expect after_header(encoded).range() == ValueRange { low: 100_000, high: 103_004 }
   expect encoded.cut_for(300) <= 3000
@@ -78,7 +78,7 @@ test "pressure" {
   expect encoded.bytes.size <= 210_000
 }
 
-test "pressure on other baselines" {
+test "pressure has the same cuts on other baselines, and its intervals move with them" {
   values = pressure()
   original = encode_smooth(values)
   shift = each(i128(-101_500), i128(Int.max_value()) - 103_004, i128(Int.min_value()) - 100_000)
@@ -97,7 +97,7 @@ test "pressure on other baselines" {
   }
 }
 
-test "terrain, row by row" {
+test "terrain, row by row, stays under its set sizes" {
   encoded = round_trip(
     List.filled_by(
       long,
@@ -109,13 +109,13 @@ test "terrain, row by row" {
   expect encoded.bytes.size <= 300_000
 }
 
-test "timestamps" {
+test "timestamps stay under their set sizes" {
   encoded = round_trip(List.filled_by(long, i => 1_800_000_000_000 + 20 * i + jitter(i)))
   expect encoded.cut_for(5000) <= 8000
   expect encoded.bytes.size <= 400_000
 }
 
-test "flat stretches" {
+test "flat stretches and lone spikes stay under their set sizes" {
   steps = List.filled_by(1_000_000, i => 5_000_000 + 777 * (7 * (i / 100_000) % 10))
   expect round_trip(steps).bytes.size <= 1000
 
@@ -131,7 +131,7 @@ test "close neighbors are cheap even at the very center of the range" {
   expect round_trip(values).cut_for(30) <= 400
 }
 
-test "noise" {
+test "16-bit noise takes at most 18 bits a value" {
   encoded = round_trip(List.filled_by(long, i => i.pow(3) % 65_521 - 32_760))
   expect after_header(encoded).range() == ValueRange { low: -32_760, high: 32_760 }
   expect encoded.bytes.size - smooth_header_size <= 589_824
@@ -163,7 +163,7 @@ test "a smooth stream takes at most two bits more than the range's digits" (valu
     <= smooth_header_size + (values.size * (digits + 2)).ceil_div(8)
 }
 
-test "and values that leap from end to end take all but two of those bits" {
+test "values that leap from end to end come within two bits of the limit on size" {
   values = List.filled_by(1000, i => i % 2 * 255)
   expect encode_smooth(values).bytes.size == smooth_header_size + (1000 * (8 + 2) - 2).ceil_div(8)
 }

@@ -95,7 +95,7 @@ fn check_against_model(values: [Int]) {
   }
 }
 
-test "the bytes and each prefix's intervals are the model's" (values: List<Int>) {
+test "a smooth stream's bytes and intervals are the model's" (values: List<Int>) {
   check_against_model(values)
 }
 
@@ -109,9 +109,13 @@ fn wandering(seed: u64) -> List<Int> {
   })
 }
 
-test "and are in long arrays that wander" (seed: u64) { check_against_model(wandering(seed)) }
+test "a smooth stream's bytes and intervals are the model's for long arrays that wander" (
+  seed: u64,
+) {
+  check_against_model(wandering(seed))
+}
 
-test "and are beside the ends of the Ints" {
+test "a smooth stream's bytes and intervals are the model's beside the ends of the Ints" {
   ends = [Int.min_value(), Int.min_value() + 1, -1, 0, Int.max_value() - 1, Int.max_value()]
   for a in ends {
     for b in ends { check_against_model([a, a, b, 0, -1, b]) }
