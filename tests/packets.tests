@@ -42,6 +42,31 @@ test "before the stream's end, the spare room has more of the stream" {
   expect received(plain, 100, 20).exact_values() == spikes
 }
 
+test "packets that are smaller than the header give no estimates until the last of it" {
+  (encoded, size, bound, index, shown) = each(
+    (encode(spikes), 12, u64(1023), 5, Estimate { value: -1535, low: -2047, high: -1024 }),
+    (
+      encode_smooth(readings),
+      28,
+      u64(13),
+      2,
+      Estimate { value: 101_337, low: 101_325, high: 101_350 },
+    ),
+  )
+
+  packets = encoded.packets_for(u64.max_value(), 4) else panic("the size is allowed")
+  expect packets == copy encoded.bytes[..size]
+
+  var decoder = Decoder.new(8)
+  for packet in packets.chunks(4) {
+    expect decoder.estimates() is none
+    decoder.push(packet)
+  }
+
+  expect decoder.error_bound() == bound
+  expect decoder.estimate_at(index) == shown
+}
+
 test "the empty array takes the packets that its header needs" {
   tolerance = each(u64(0), 100, u64.max_value())
   (encoded, size) = each((encode([]), 20), (encode_smooth([]), 40))
@@ -73,6 +98,14 @@ test "zeros after the end are filler, in the stream's last piece or in later one
   expect decoder == decoded(stream)
   decoder.push(zeros(count))
   expect decoder == decoded(stream)
+}
+
+// README.md warns of this.
+test "zeros straight after a cut are taken for the stream, and give a wrong array" {
+  var decoder = Decoder.new(8)
+  decoder.push(encode(spikes).bytes[..14])
+  decoder.push(zeros(6))
+  expect decoder.is_complete() and decoder.exact_values() == [0, 0, 0, 0, 896, -1216, 0, 0]
 }
 
 test "a packet size outside 1 to 65,535 has no answer" {

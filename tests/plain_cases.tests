@@ -1,6 +1,6 @@
 // The sizes and answers that plain streams have to meet, through the public interface alone.
-import sharpen { Estimate, encode, header_size }
-import ./helpers { decoded }
+import sharpen { Decoder, Estimate, encode, header_size }
+import ./helpers { decoded, plain_header_of }
 
 test "a plain stream, worked by hand" {
   bytes = encode([0, 1, -5, 0]).bytes
@@ -45,6 +45,18 @@ test "an array that's empty or all zeros is just a header" {
   bytes = encode(values).bytes
   expect bytes.size == header_size
   expect decoded(bytes).exact_values() == values
+}
+
+test "a plain header with planes to spare is accepted" {
+  var empty = Decoder.new(8), single = Decoder.new(8)
+  empty.push(plain_header_of(5, 0))
+  expect empty.is_complete() and empty.exact_values() == List<Int>()
+
+  single.push(plain_header_of(3, 1))
+  expect not single.is_complete()
+  expect single.estimate_at(0) == Estimate { value: 0, low: -7, high: 7 }
+  single.push([48])
+  expect single.is_complete() and single.exact_values() == [-1]
 }
 
 // These meet the proved limit on a stream's size exactly, so it's no looser than it has to be.

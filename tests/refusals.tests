@@ -20,11 +20,29 @@ test "bytes of another format are refused, and so is all that follows" {
   expect decoder.size() is none
 }
 
+test "a zero before the header isn't filler" {
+  stream = each(encode(spikes), encode_smooth(readings)).bytes
+  var decoder = Decoder.new(8)
+  decoder.push([0])
+  decoder.push(stream[..9])
+  expect decoder.push(stream[9..10]) fails :not_a_stream
+  expect decoder.size() is none
+}
+
 test "a stream of more than max_values is refused, with its number of values" {
   value_count = each(u64(4), u64.max_value())
   var decoder = Decoder.new(3)
   expect decoder.push(plain_header_of(0, value_count)) fails :too_many_values(value_count)
   expect decoder.size() is none
+}
+
+test "a limit of 0 allows the empty array, and no other" {
+  (empty, single) = each((encode([]), encode([5])), (encode_smooth([]), encode_smooth([5])))
+  var accepting = Decoder.new(0), refusing = Decoder.new(0)
+  accepting.push(empty.bytes)
+  expect accepting.is_complete() and accepting.exact_values() == List<Int>()
+  expect refusing.push(single.bytes) fails :too_many_values(1)
+  expect refusing.size() is none
 }
 
 // With no limit, a smaller count can still fill the memory, as a thorough run notes when it damages
@@ -108,6 +126,23 @@ test "a stray byte takes away the exact array of a stream that's just a header" 
   expect flat.push([7]) fails :bytes_after_end
   expect_no_exact_array(flat)
   expect flat.range() == ValueRange { low: 5, high: 5 }
+}
+
+test "a second stream is refused, and the first one's estimates are kept" {
+  (plain, smooth) = (encode(spikes).bytes, encode_smooth(readings).bytes)
+  var plain_first = Decoder.new(8)
+  expect plain_first.push(plain + smooth) fails :bytes_after_end
+  expect plain_first.estimates()?.map(one => one.value) == spikes
+  expect plain_first.range() is none
+  expect_no_exact_array(plain_first)
+
+  var smooth_first = Decoder.new(8)
+  smooth_first.push(smooth)
+  smooth_first.push([0])
+  expect smooth_first.push(plain) fails :bytes_after_end
+  expect smooth_first.estimates()?.map(one => one.value) == readings
+  expect smooth_first.range() == ValueRange { low: 101_300, high: 101_350 }
+  expect_no_exact_array(smooth_first)
 }
 
 test "a refusal comes with the piece that has the bad byte, wherever the bytes are split" {
