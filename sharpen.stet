@@ -165,16 +165,16 @@ Refusal is Shown {
   }
 }
 
-type Stage = in_header(List<u8>) | refused(Refusal) | in_planes(AnyWalk)
+type Stage = in_header(List<u8>) | in_planes(AnyWalk)
 
 // Receives one stream. It has no estimates until the header has arrived.
 pub type Decoder {
   max_values: Size,
   stage: Stage,
-  // Whether a byte other than filler has come after the end. The stage still has the estimates.
-  is_overrun: Bool = false,
+  // Once this is set, nothing changes. It isn't a stage, since the estimates outlast it, and
+  // looking for them in two stages would slow estimate_at.
+  first_refusal: Refusal? = none,
 }
-  claim if @is_overrun { @stage is :in_planes(received) and received.is_complete() }
   claim if @stage is :in_header(start) { start.size < header_size_of(start) }
   // It never holds more values than its user allowed.
   claim if @stage is :in_planes(received) { received.size() <= @max_values }
@@ -196,11 +196,15 @@ pub fn Decoder.push(edit self, bytes: [u8]) fails Refusal {
   claim if fails refusal { @refusal() == refusal }
 
   for at, byte in bytes {
-    invariant self == (old self).after(bytes[..at]) and (old self).accepts(bytes[..at])
+    invariant self == (old self).after(bytes[..at])
 
     proof refusal_is_final(old self, bytes, at)
+    if @first_refusal is not none { break }
     @push_byte(byte)
   }
+
+  proof accepted_unless_refused(old self, bytes)
+  if @first_refusal is some(refusal) and not bytes.is_empty() { fail refusal }
 }
 
 // Whether this decoder keeps any size that the earlier one shows, and stays inside its intervals.
@@ -212,37 +216,33 @@ pub spec fn Decoder.is_no_wider_than(self, earlier: Decoder) -> Bool {
   }
 }
 
-fn Decoder.push_byte(edit self, byte: u8) fails Refusal {
+fn Decoder.push_byte(edit self, byte: u8) {
+  require @first_refusal is none
   claim @is_no_wider_than(old self)
-  claim succeeds == (old self).accepts_byte(byte)
   claim self == (old self).after_byte(byte)
-  claim if fails refusal { @refusal() == refusal }
 
   match edit @stage {
     :in_header(start) => {
       start.push(byte)
-      if start.size == header_size_of(start) { @stage = stage_after_header(start, @max_values) }
+      if start.size == header_size_of(start) { self = decoder_after_header(start, @max_values) }
     }
-    :refused(_) => {}
     :in_planes(received) => {
       if not received.is_complete() {
         received.read_byte(byte)
-      } else if byte != filler or @is_overrun {
-        @is_overrun = true
-        fail :bytes_after_end
+      } else if byte != filler {
+        @first_refusal = :bytes_after_end
       }
     }
   }
-
-  if @stage is :refused(refusal) { fail refusal }
 }
 
-fn stage_after_header(bytes: [u8], max_values: Size) -> Stage {
-  head = AnyHeader.parse(bytes) else return :refused(:not_a_stream)
+fn decoder_after_header(bytes: [u8], max_values: Size) -> Decoder {
+  fresh = Decoder.new(max_values)
+  head = AnyHeader.parse(bytes) else return Decoder { ..fresh, first_refusal: :not_a_stream }
   if ValueCount.of(head.value_count()) is some(size) and size <= max_values {
-    :in_planes(AnyWalk.new(head, size))
+    Decoder { ..fresh, stage: :in_planes(AnyWalk.new(head, size)) }
   } else {
-    :refused(:too_many_values(head.value_count()))
+    Decoder { ..fresh, first_refusal: :too_many_values(head.value_count()) }
   }
 }
 
@@ -269,7 +269,7 @@ pub fn Decoder.range(self) -> ValueRange? {
 // Says whether the whole stream has arrived and no byte has been refused. A lost or repeated packet
 // can make a stream seem to end early, and a refusal may be the only sign of that.
 pub fn Decoder.is_complete(self) -> Bool {
-  not @is_overrun and @stage is :in_planes(received) and received.is_complete()
+  @first_refusal is none and @stage is :in_planes(received) and received.is_complete()
 }
 
 // Returns the largest error bound of any estimate, or none if the header hasn't arrived. It takes

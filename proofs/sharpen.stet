@@ -117,26 +117,39 @@ pub spec fn Encoded.is_smooth_stream_of(self, values: [Int]) -> Bool {
 spec fn Decoder.after_byte(self, byte: u8) -> Decoder {
   opaque
 
-  stage: Stage = match @stage {
-    :in_header(start) if start.size + 1 < header_size_of(start + [byte]) =>
-      :in_header(start + [byte])
-    :in_header(start) => stage_for(start + [byte], @max_values)
-    :in_planes(received) if not received.is_complete() => :in_planes(received.after_byte(byte))
-    else => @stage
+  if @first_refusal is not none { return self }
+  match @stage {
+    :in_header(start) if start.size + 1 < header_size_of(start + [byte]) => Decoder {
+      ..self,
+      stage: :in_header(start + [byte]),
+    }
+    :in_header(start) => decoder_for(start + [byte], @max_values)
+    :in_planes(received) if not received.is_complete() => Decoder {
+      ..self,
+      stage: :in_planes(received.after_byte(byte)),
+    }
+    :in_planes(_) => if byte == 0 {
+      self
+    } else {
+      Decoder { ..self, first_refusal: :bytes_after_end }
+    }
   }
-
-  Decoder { ..self, stage, is_overrun: @is_overrun or (@is_complete() and byte != 0) }
 }
 
-spec fn stage_for(bytes: [u8], max_values: Size) -> Stage {
+// The decoder that a whole header leaves.
+spec fn decoder_for(bytes: [u8], max_values: Size) -> Decoder {
   require bytes.size <= smooth_header_size
 
-  head = AnyHeader.parse(bytes) else return :refused(:not_a_stream)
+  fresh = Decoder.new(max_values)
+  head = AnyHeader.parse(bytes) else return Decoder { ..fresh, first_refusal: :not_a_stream }
   value_count = head.value_count()
 
   // No list holds over 2^48 items.
-  if value_count > min(max_values, 1 << 48) { return :refused(:too_many_values(value_count)) }
-  :in_planes(AnyWalk.new(head, value_count))
+  if value_count > min(max_values, 1 << 48) {
+    return Decoder { ..fresh, first_refusal: :too_many_values(value_count) }
+  }
+
+  Decoder { ..fresh, stage: :in_planes(AnyWalk.new(head, value_count)) }
 }
 
 spec fn Decoder.accepts_byte(self, byte: u8) -> Bool { @after_byte(byte).refusal() is none }
@@ -159,10 +172,7 @@ proof fn after_one_more(decoder: Decoder, bytes: [u8], at: Int) {
 }
 
 // The refusal that this decoder has for every byte, or none if it hasn't refused one.
-pub spec fn Decoder.refusal(self) -> Refusal? {
-  if @stage is :refused(refusal) { return refusal }
-  if @is_overrun { :bytes_after_end } else { none }
-}
+pub spec fn Decoder.refusal(self) -> Refusal? { @first_refusal }
 
 // A decoder that has refused a byte isn't changed by any more.
 pub proof fn stays_stopped(decoder: Decoder, bytes: [u8]) {
@@ -178,9 +188,14 @@ proof fn refusal_is_final(decoder: Decoder, bytes: [u8], at: Int) {
   require 0 <= at < bytes.size
 
   spec before = decoder.after(bytes[..at])
-  claim if not before.accepts_byte(bytes[at]) {
-    decoder.after(bytes) == before.after_byte(bytes[at])
-  }
+  claim if before.refusal() is not none { decoder.after(bytes) == before }
+}
+
+// And the decoder that's left at the end of a push says whether any of its bytes was refused.
+proof fn accepted_unless_refused(decoder: Decoder, bytes: [u8]) {
+  claim decoder.accepts(bytes) == (bytes.is_empty() or decoder.after(bytes).refusal() is none)
+
+  if bytes.size > 0 { accepted_unless_refused(decoder, bytes[..bytes.size - 1]) }
 }
 
 // After the end, bytes leave the walk alone, and zeros leave the whole decoder alone.
@@ -215,10 +230,13 @@ pub proof fn header_decides(bytes: [u8], max_values: Size) {
   }
 
   claim if bytes.size >= head_size {
-    match stage_for(bytes[..head_size], max_values) {
-      :in_planes(start) => decoder.size() == start.size() and decoder.range() == start.range()
-      :refused(refusal) => decoder.stage == :refused(refusal) and not fresh.accepts(bytes)
-      :in_header(_) => false
+    judged = decoder_for(bytes[..head_size], max_values)
+    if judged.stage is :in_planes(start) {
+      decoder.size() == start.size()
+        and decoder.range() == start.range()
+        and (decoder.refusal() is none or decoder.refusal() is some(:bytes_after_end))
+    } else {
+      decoder == judged and not fresh.accepts(bytes)
     }
   }
 
