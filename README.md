@@ -130,7 +130,7 @@ These sizes are in bytes. The arrays are those of tests/smooth_cases.tests, and 
 With either kind, the list from `estimates()` takes 24 more bytes for each value, and that from `exact_values()` takes 8. `packets_for` returns its own copy of the bytes to send. Decoding is quicker than encoding. test/large.stet times both when it's built and given the number of values.
 
 ## How it works
-A plain stream has one bit plane after another: the same binary digit of every value's magnitude, from the highest digit down. One bit dismisses a whole region that's still zero, and a value's sign follows its first 1. header.stet and walk.stet describe the format.
+A plain stream has one bit plane after another: the same binary digit of every value's magnitude, from the highest digit down. One bit dismisses a whole region that's still zero, and a value's sign follows its first 1. plain_header.stet and plain_walk.stet describe the format.
 
 A smooth stream starts every interval as the array's range, and each plane halves them all. Two bits move a whole region of neighbors to the lower, upper or middle half of their interval, or split the region if none of those holds them all. A value that's on its own takes one bit. smooth_header.stet and smooth_walk.stet describe the format.
 

@@ -45,7 +45,7 @@ pub fn all_ones(digits: Digits) -> u64 {
   if digits == 64 { u64.max_value() } else { (u64(1) << digits) - 1 }
 }
 
-// This can't go in proofs/, since a claim on the type Walk uses it, and importers need those.
+// This can't go in proofs/, since a claim on PlainWalk uses it, and importers need those.
 pub spec fn ends_in_zeros(known: u64, count: Digits) -> Bool {
   opaque
 

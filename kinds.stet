@@ -5,16 +5,16 @@ part proofs/kinds
 must not panic
 
 import ./estimate { Estimate, ValueRange }
-import ./header { Header, header_size }
+import ./plain_header { PlainHeader, plain_header_size }
+import ./plain_walk { PlainWalk, ValueCount }
 import ./smooth_header { SmoothHeader, begins_smooth, smooth_header_size }
 import ./smooth_walk { SmoothWalk }
-import ./walk { ValueCount, Walk }
 
-pub type AnyHeader = plain(Header) | smooth(SmoothHeader)
+pub type AnyHeader = plain(PlainHeader) | smooth(SmoothHeader)
 
 // Returns the size of the header that these bytes begin. Any but a smooth one is taken for plain.
 pub fn header_size_of(bytes: [u8]) -> Size {
-  if begins_smooth(bytes) { smooth_header_size } else { header_size }
+  if begins_smooth(bytes) { smooth_header_size } else { plain_header_size }
 }
 
 // Returns none unless the bytes are exactly one header.
@@ -22,7 +22,7 @@ pub fn AnyHeader.parse(bytes: [u8]) -> AnyHeader? {
   if begins_smooth(bytes) {
     AnyHeader.smooth(try SmoothHeader.parse(bytes))
   } else {
-    AnyHeader.plain(try Header.parse(bytes))
+    AnyHeader.plain(try PlainHeader.parse(bytes))
   }
 }
 
@@ -42,12 +42,12 @@ pub fn AnyHeader.value_count(self) -> u64 {
   }
 }
 
-pub type AnyWalk = plain(Walk) | smooth(SmoothWalk)
+pub type AnyWalk = plain(PlainWalk) | smooth(SmoothWalk)
 
 // Starts the walk that follows a header. The size is its count, once that's known to fit a list.
 pub fn AnyWalk.new(head: AnyHeader, size: ValueCount) -> AnyWalk {
   match head {
-    :plain(Header { planes, .. }) => :plain(Walk.new(size, planes))
+    :plain(PlainHeader { planes, .. }) => :plain(PlainWalk.new(size, planes))
     :smooth(SmoothHeader { range, .. }) => :smooth(SmoothWalk.new(size, range))
   }
 }

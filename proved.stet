@@ -362,7 +362,7 @@ pub fn baseline_moves_each_interval(
 
 // The header decides whether any bytes are taken for a stream, and if not, which refusal they get.
 // It also decides the range, whatever follows. This reads the header for itself, so that it shares
-// no mistake with header.stet or smooth_header.stet.
+// no mistake with plain_header.stet or smooth_header.stet.
 pub fn header_gets_the_right_answer(bytes: [u8], max_values: Size) -> Bool {
   claim result
 

@@ -2,7 +2,7 @@
 // bytes gives an estimate of each value, and an interval that the value is sure to be in.
 //
 // A stream is a header, and then one bit for each answer of a walk through the planes. A plain one
-// (header.stet, walk.stet) is for arrays that are mostly zero, and a smooth one
+// (plain_header.stet, plain_walk.stet) is for arrays that are mostly zero, and a smooth one
 // (smooth_header.stet, smooth_walk.stet) for those whose neighbors are close. There's no checksum,
 // so a changed byte can give wrong intervals.
 
@@ -16,17 +16,17 @@ must not panic
 must terminate
 
 import ./estimate { Digits, magnitude_of }
-import ./header { Header }
 import ./kinds { AnyHeader, AnyWalk, header_size_of }
+import ./plain_header { PlainHeader }
+import ./plain_walk { PlainWalk, ValueCount }
 import ./smooth_header { SmoothHeader }
 import ./smooth_walk { SmoothWalk, is_shifted }
-import ./walk { ValueCount, Walk }
 
 pub type Estimate = estimate.Estimate
 pub type ValueRange = estimate.ValueRange
 
 // The size of the shortest prefix that gives any estimates, for a plain stream and a smooth one.
-pub const header_size = header.header_size
+pub const header_size = plain_header.plain_header_size
 pub const smooth_header_size = smooth_header.smooth_header_size
 
 const max_packet_size = 65_535
@@ -48,7 +48,7 @@ pub fn encode(values: [Int]) -> Encoded {
   claim terminates
 
   stream_with(
-    :plain(Header { planes: planes_needed(values), value_count: u64(values.size) }),
+    :plain(PlainHeader { planes: planes_needed(values), value_count: u64(values.size) }),
     values,
   )
 }

@@ -1,4 +1,4 @@
-import ./header { Header, header_size }
+import ./plain_header { PlainHeader, plain_header_size }
 import ./tests/helpers { smooth_header_of }
 
 test "a smooth header, worked by hand" {
@@ -34,5 +34,5 @@ test "a range that no array of that size has is refused" {
 }
 
 test "a viewer that only knows plain headers refuses a smooth one" (values: List<Int>) {
-  expect Header.parse(SmoothHeader.describing(values).bytes()[..header_size]) is none
+  expect PlainHeader.parse(SmoothHeader.describing(values).bytes()[..plain_header_size]) is none
 }

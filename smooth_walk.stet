@@ -1,5 +1,5 @@
-// The walk of a smooth stream. As in walk.stet, it holds what the receiver knows and picks the next
-// yes-or-no question, and the stream has one bit for each answer.
+// The walk of a smooth stream. As in plain_walk.stet, it holds what the receiver knows and picks
+// the next yes-or-no question, and the stream has one bit for each answer.
 //
 // Every interval starts as the array's range. Each plane goes from the start of the array to its
 // end, and halves each interval's width (high - low), rounding down, until that's 0. An interval
@@ -18,12 +18,12 @@
 // The middle half keeps close neighbors together when they're on both sides of an interval's
 // center. And as each half is inside its interval, no bits at all can lead outside the range.
 
-part proofs/smooth_walk, proofs/baseline, proofs/stretches
+part proofs/smooth_walk, proofs/smooth_baseline, proofs/smooth_stretches
 
 must not panic
 
 import ./estimate { Digits, Estimate, ValueRange }
-import ./walk { ValueCount, bit_of }
+import ./plain_walk { ValueCount, bit_of }
 
 type Half = lower | middle | upper
 

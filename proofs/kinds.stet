@@ -3,7 +3,7 @@
 part of kinds
 
 pub spec fn AnyWalk.header_size(self) -> Size {
-  if self is :smooth(_) { smooth_header_size } else { header_size }
+  if self is :smooth(_) { smooth_header_size } else { plain_header_size }
 }
 
 pub spec fn AnyWalk.after_byte(self, byte: u8) -> AnyWalk {
@@ -45,7 +45,7 @@ proof fn intervals_narrow(later: AnyWalk, earlier: AnyWalk) {
 
   claim later.is_no_wider_than(earlier)
 
-  if later is :plain(now) and earlier is :plain(was) { walk.intervals_narrow(now, was) }
+  if later is :plain(now) and earlier is :plain(was) { plain_walk.intervals_narrow(now, was) }
 }
 
 pub proof fn intervals_hold_values(either: AnyWalk, values: [Int]) {
@@ -55,5 +55,5 @@ pub proof fn intervals_hold_values(either: AnyWalk, values: [Int]) {
     either.estimate_at(index).low <= value <= either.estimate_at(index).high
   }
 
-  if either is :plain(inner) { walk.intervals_hold_values(inner, values) }
+  if either is :plain(inner) { plain_walk.intervals_hold_values(inner, values) }
 }

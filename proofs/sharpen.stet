@@ -296,7 +296,9 @@ pub proof fn prefix_gives_middles(encoded: Encoded, values: [Int], max_values: S
   }
 
   decoder_keeps_step(encoded, values, max_values, size)
-  if decoder.stage is :in_planes(:plain(received)) { walk.estimates_are_middles(received, values) }
+  if decoder.stage is :in_planes(:plain(received)) {
+    plain_walk.estimates_are_middles(received, values)
+  }
 }
 
 pub proof fn cut_is_shortest(
@@ -338,7 +340,13 @@ pub proof fn filler_adds_nothing(encoded: Encoded, values: [Int], max_values: Si
 }
 
 // Each byte after the header has eight answers, except that the last may have as few as one.
-proof fn prefix_takes_answers(start: Walk, stream: [u8], size: Int, planes: Digits, depth: Digits) {
+proof fn prefix_takes_answers(
+  start: PlainWalk,
+  stream: [u8],
+  size: Int,
+  planes: Digits,
+  depth: Digits,
+) {
   require header_size <= size <= stream.size, start.can_have_taken(0, planes, depth)
   require every shorter in header_size..size {
     not walk_at(:plain(start), stream, shorter).is_complete()
@@ -353,7 +361,7 @@ proof fn prefix_takes_answers(start: Walk, stream: [u8], size: Int, planes: Digi
     prefix_takes_answers(start, stream, size - 1, planes, depth)
     spec answers = 8 * (size - 1 - header_size)
     if walk_at(:plain(start), stream, size - 1) is :plain(before) {
-      walk.byte_takes_answers(before, stream[size - 1], answers, planes, depth)
+      plain_walk.byte_takes_answers(before, stream[size - 1], answers, planes, depth)
     }
   }
 }
@@ -371,23 +379,23 @@ internal proof fn cut_has_few_answers(
   require ignored <= digits, tolerance >= (1 << ignored) - 1
 
   spec cut = encoded.cut_for(tolerance)
-  claim 8 * (cut - header_size) - 7 <= walk.answer_limit(values, digits, depth, ignored)
+  claim 8 * (cut - header_size) - 7 <= plain_walk.answer_limit(values, digits, depth, ignored)
 
   spec stream = encoded.bytes
   if encoded.header() is some(:plain(head)) {
-    spec start = Walk.new(values.size, head.planes)
+    spec start = PlainWalk.new(values.size, head.planes)
 
     // The stream has no spare plane, so it has no more than the values have digits.
     prove head.planes <= digits
     if cut > header_size {
       // One byte short of the cut, the walk is still in a plane that isn't ignored.
-      walk.new_walk_took_none(values.size, head.planes, depth)
+      plain_walk.new_walk_took_none(values.size, head.planes, depth)
       prefix_takes_answers(start, stream, cut - 1, head.planes, depth)
       if walk_at(:plain(start), stream, cut - 1) is :plain(sent) {
         prove error_at(:plain(start), stream, cut - 1) == sent.error_bound()
-        walk.error_fits_planes(sent, ignored)
+        plain_walk.error_fits_planes(sent, ignored)
         spec answers = 8 * (cut - 1 - header_size)
-        walk.walk_is_short(sent, values, answers, head.planes, depth, ignored)
+        plain_walk.walk_is_short(sent, values, answers, head.planes, depth, ignored)
       }
     }
   }

@@ -1,8 +1,8 @@
-// Counts a walk's answers. Each one passes a region, splits one, or begins a search, and each
+// Counts a plain walk's answers. Each one passes a region, splits one, or begins a search, and each
 // search ends at a value's first 1. So a walk that finds few values has few regions, and takes few
 // answers.
 
-part of walk
+part of plain_walk
 
 spec fn count_starts(starts: [Bool]) -> Int { starts.count(is_start => is_start) }
 
@@ -18,18 +18,18 @@ proof fn finds_no_more(a: [u64], b: [u64]) {
 }
 
 // The searches that have begun.
-spec fn Walk.searches(self) -> Int { count_found(@known) + Int(@search_end is not none) }
+spec fn PlainWalk.searches(self) -> Int { count_found(@known) + Int(@search_end is not none) }
 
 // Whether no search has split regions more than `depth` times, counting the splits that the current
 // one may still make.
-spec fn Walk.has_few_regions(self, starts: [Bool], depth: Digits) -> Bool {
+spec fn PlainWalk.has_few_regions(self, starts: [Bool], depth: Digits) -> Bool {
   to_come = if @search_end is none { 0 } else { Int(@levels[@cursor]) }
   (every level in @levels { level <= depth })
     and count_starts(starts) - 1 + to_come <= @searches() * depth
 }
 
 // The regions behind the cursor, as if they had been the same ones in every plane so far.
-spec fn Walk.regions_passed(self, starts: [Bool], planes: Digits) -> Int {
+spec fn PlainWalk.regions_passed(self, starts: [Bool], planes: Digits) -> Int {
   opaque
 
   require starts.size == @size()
@@ -38,7 +38,7 @@ spec fn Walk.regions_passed(self, starts: [Bool], planes: Digits) -> Int {
 }
 
 // Whether this is where a move of the earlier walk's cursor to `index` leads.
-spec fn Walk.has_moved_to(self, earlier: Walk, index: Int) -> Bool {
+spec fn PlainWalk.has_moved_to(self, earlier: PlainWalk, index: Int) -> Bool {
   @size() == earlier.size()
     and earlier.cursor <= index <= @size()
     and (@planes_left, @cursor)
@@ -46,8 +46,8 @@ spec fn Walk.has_moved_to(self, earlier: Walk, index: Int) -> Bool {
 }
 
 proof fn move_passes_regions(
-  later: Walk,
-  earlier: Walk,
+  later: PlainWalk,
+  earlier: PlainWalk,
   index: Int,
   starts: [Bool],
   planes: Digits,
@@ -59,7 +59,7 @@ proof fn move_passes_regions(
 }
 
 // The most answers that it can have taken to get here, from a walk that began with `planes`.
-spec fn Walk.most_answers(self, starts: [Bool], planes: Digits) -> Int {
+spec fn PlainWalk.most_answers(self, starts: [Bool], planes: Digits) -> Int {
   require starts.size == @size()
 
   splits = count_starts(starts) - 1
@@ -67,7 +67,7 @@ spec fn Walk.most_answers(self, starts: [Bool], planes: Digits) -> Int {
 }
 
 // Whether this many answers could have led here, if the regions start at these places.
-spec fn Walk.accounts_for(
+spec fn PlainWalk.accounts_for(
   self,
   answers: Int,
   starts: [Bool],
@@ -82,13 +82,13 @@ spec fn Walk.accounts_for(
     and answers <= @most_answers(starts, planes)
 }
 
-proof fn answer_keeps_regions_few(walk: Walk, starts: [Bool], answer: Bool, depth: Digits) {
+proof fn answer_keeps_regions_few(walk: PlainWalk, starts: [Bool], answer: Bool, depth: Digits) {
   require not walk.is_complete(), walk.has_regions(starts), walk.has_few_regions(starts, depth)
 
   claim walk.after_answer(answer).has_few_regions(walk.starts_after_answer(starts), depth)
 }
 
-proof fn answer_counts(walk: Walk, starts: [Bool], answer: Bool, planes: Digits) {
+proof fn answer_counts(walk: PlainWalk, starts: [Bool], answer: Bool, planes: Digits) {
   require not walk.is_complete(), walk.has_regions(starts), walk.planes_left <= planes
 
   claim walk.after_answer(answer).most_answers(walk.starts_after_answer(starts), planes)
@@ -113,7 +113,7 @@ proof fn answer_counts(walk: Walk, starts: [Bool], answer: Bool, planes: Digits)
 }
 
 proof fn answer_is_accounted(
-  walk: Walk,
+  walk: PlainWalk,
   answer: Bool,
   answers: Int,
   starts: [Bool],
@@ -132,7 +132,7 @@ proof fn answer_is_accounted(
 
 // Eight digits pass eight regions of one value each, and find nothing new.
 proof fn eight_digits_are_accounted(
-  walk: Walk,
+  walk: PlainWalk,
   byte: u8,
   answers: Int,
   starts: [Bool],
@@ -159,7 +159,7 @@ proof fn eight_digits_are_accounted(
 
 // Whether this many answers could have led here from a new walk with `planes`, whose first region
 // can be halved `depth` times.
-pub spec fn Walk.can_have_taken(self, answers: Int, planes: Digits, depth: Digits) -> Bool {
+pub spec fn PlainWalk.can_have_taken(self, answers: Int, planes: Digits, depth: Digits) -> Bool {
   opaque
 
   any starts: List<Bool> { @accounts_for(answers, starts, planes, depth) }
@@ -168,14 +168,20 @@ pub spec fn Walk.can_have_taken(self, answers: Int, planes: Digits, depth: Digit
 pub proof fn new_walk_took_none(size: Size, planes: Digits, depth: Digits) {
   require 0 < size <= 1 << 48, size <= 1 << depth
 
-  claim Walk.new(size, planes).can_have_taken(0, planes, depth)
+  claim PlainWalk.new(size, planes).can_have_taken(0, planes, depth)
 
   spec starts = range_list(0, size).map(index => index == 0)
   prove count_starts(starts[1..]) == 0
-  prove Walk.new(size, planes).accounts_for(0, starts, planes, depth)
+  prove PlainWalk.new(size, planes).accounts_for(0, starts, planes, depth)
 }
 
-proof fn answer_takes_one(walk: Walk, answer: Bool, answers: Int, planes: Digits, depth: Digits) {
+proof fn answer_takes_one(
+  walk: PlainWalk,
+  answer: Bool,
+  answers: Int,
+  planes: Digits,
+  depth: Digits,
+) {
   require not walk.is_complete(), walk.can_have_taken(answers, planes, depth)
 
   claim walk.after_answer(answer).can_have_taken(answers + 1, planes, depth)
@@ -190,7 +196,7 @@ proof fn answer_takes_one(walk: Walk, answer: Bool, answers: Int, planes: Digits
 }
 
 proof fn bits_take_answers(
-  walk: Walk,
+  walk: PlainWalk,
   byte: u8,
   count: Int,
   answers: Int,
@@ -212,7 +218,13 @@ proof fn bits_take_answers(
 }
 
 // Each byte has eight answers, except that the last may have as few as one.
-pub proof fn byte_takes_answers(walk: Walk, byte: u8, answers: Int, planes: Digits, depth: Digits) {
+pub proof fn byte_takes_answers(
+  walk: PlainWalk,
+  byte: u8,
+  answers: Int,
+  planes: Digits,
+  depth: Digits,
+) {
   require not walk.is_complete(), walk.can_have_taken(answers, planes, depth)
 
   spec next = walk.after_byte(byte)
@@ -243,7 +255,7 @@ pub spec fn answer_limit(values: [Int], planes: Digits, depth: Digits, ignored: 
   (planes - ignored) * regions + (regions - 1) + large
 }
 
-proof fn searches_only_for_large(walk: Walk, values: [Int], starts: [Bool], ignored: Digits) {
+proof fn searches_only_for_large(walk: PlainWalk, values: [Int], starts: [Bool], ignored: Digits) {
   require walk.planes_left > ignored, walk.is_true_of(values), walk.has_regions(starts)
 
   claim walk.searches() <= count_large(values, ignored)
@@ -267,7 +279,7 @@ proof fn searches_only_for_large(walk: Walk, values: [Int], starts: [Bool], igno
 }
 
 proof fn few_answers_before_ignored(
-  walk: Walk,
+  walk: PlainWalk,
   values: [Int],
   answers: Int,
   starts: [Bool],
@@ -287,7 +299,7 @@ proof fn few_answers_before_ignored(
 }
 
 pub proof fn walk_is_short(
-  walk: Walk,
+  walk: PlainWalk,
   values: [Int],
   answers: Int,
   planes: Digits,

@@ -1,9 +1,9 @@
-// Shows that a walk's regions tile the array, whatever its answers are. A walk doesn't store where
-// its regions start, so the proofs carry that beside it, as a Bool for each value.
+// Shows that a plain walk's regions tile the array, whatever its answers are. It doesn't store
+// where its regions start, so the proofs carry that beside it, as a Bool for each value.
 
-part of walk
+part of plain_walk
 
-spec fn Walk.region_end(self, start: Int) -> Int {
+spec fn PlainWalk.region_end(self, start: Int) -> Int {
   require 0 <= start < @size()
 
   min(start + (1 << @levels[start]), @size())
@@ -19,7 +19,7 @@ spec fn is_next_start(starts: [Bool], start: Int, end: Int) -> Bool {
 }
 
 // Whether the walk's regions start at just these places.
-spec fn Walk.has_regions(self, starts: [Bool]) -> Bool {
+spec fn PlainWalk.has_regions(self, starts: [Bool]) -> Bool {
   starts.size == @size()
     and @size() > 0
     and starts[0]
@@ -34,7 +34,7 @@ spec fn Walk.has_regions(self, starts: [Bool]) -> Bool {
     and if @search_end is some(end) { end == @region_end(@cursor) and @known[@cursor] == 0 }
 }
 
-spec fn Walk.after_answer(self, answer: Bool) -> Walk {
+spec fn PlainWalk.after_answer(self, answer: Bool) -> PlainWalk {
   require not @is_complete()
 
   var next = self
@@ -43,7 +43,7 @@ spec fn Walk.after_answer(self, answer: Bool) -> Walk {
 }
 
 // Each question of a search but the last splits a region, whatever its answer is.
-spec fn Walk.starts_after_answer(self, starts: [Bool]) -> [Bool] {
+spec fn PlainWalk.starts_after_answer(self, starts: [Bool]) -> [Bool] {
   require starts.size == @size()
 
   if @search_end is some(end) and end > @cursor + 1 {
@@ -53,7 +53,7 @@ spec fn Walk.starts_after_answer(self, starts: [Bool]) -> [Bool] {
   }
 }
 
-proof fn answer_keeps_regions(walk: Walk, starts: [Bool], answer: Bool) {
+proof fn answer_keeps_regions(walk: PlainWalk, starts: [Bool], answer: Bool) {
   require not walk.is_complete(), walk.has_regions(starts)
 
   claim walk.after_answer(answer).has_regions(walk.starts_after_answer(starts))

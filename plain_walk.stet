@@ -1,15 +1,15 @@
-// The walk through the bit planes, which the encoder and the decoder both take.
+// The walk through a plain stream's bit planes, which the encoder and the decoder both take.
 //
-// A Walk holds what the receiver knows, and from that alone it picks the next yes-or-no question.
+// A walk holds what the receiver knows, and from that alone it picks the next yes-or-no question.
 // The encoder answers from the array and sends the answer as one bit. The decoder gives that bit
-// to its own Walk, so the two stay in step, and the questions are never sent.
+// to its own walk, so the two stay in step, and the questions are never sent.
 //
 // Each plane goes from the start of the array to its end. A value that has had a 1 is asked for its
 // digit. The others are grouped in regions, and one "no" dismisses a region. A "yes" starts a
 // binary search for the region's first 1, and that value is then asked for its sign. The halves
 // that the search makes are separate regions from then on.
 
-part proofs/walk, proofs/regions, proofs/length
+part proofs/plain_walk, proofs/plain_regions, proofs/plain_length
 
 must not panic
 
@@ -25,7 +25,7 @@ type Level = u8 where it <= 56
 // Each question is about the current plane, and begins at the cursor.
 type Question = digit | any_one_before(Size) | sign
 
-pub type Walk {
+pub type PlainWalk {
   // Each value's magnitude, with zeros for the digits that haven't come.
   known: List<u64>,
   is_negative: List<Bool>,
@@ -47,7 +47,7 @@ pub type Walk {
   claim @zeros_end == 0 or @known[@zeros_end - 1] == 0
 
 // Starts with `size` values, of which it's only known that no magnitude has over `planes` digits.
-pub fn Walk.new(size: ValueCount, planes: Digits) -> Walk {
+pub fn PlainWalk.new(size: ValueCount, planes: Digits) -> PlainWalk {
   claim result.size() == size
   claim every values: List<Int> {
     if values.size == size and values.all(value => estimate.fits(value, planes)) {
@@ -58,7 +58,7 @@ pub fn Walk.new(size: ValueCount, planes: Digits) -> Walk {
   var levels = List.filled(size, Level(0))
   if size > 0 { levels[0] = Level((size - 1).bit_width()) }
 
-  Walk {
+  PlainWalk {
     known: List.filled(size, u64(0)),
     is_negative: List.filled(size, false),
     levels,
@@ -69,18 +69,18 @@ pub fn Walk.new(size: ValueCount, planes: Digits) -> Walk {
   }
 }
 
-pub fn Walk.size(self) -> Size { @known.size }
+pub fn PlainWalk.size(self) -> Size { @known.size }
 
-pub fn Walk.is_complete(self) -> Bool { @planes_left == 0 }
+pub fn PlainWalk.is_complete(self) -> Bool { @planes_left == 0 }
 
-pub fn Walk.estimate_at(self, index: Size) -> Estimate {
+pub fn PlainWalk.estimate_at(self, index: Size) -> Estimate {
   require index < @size()
 
   @leading(index).estimate()
 }
 
 // Returns the largest error bound of any estimate.
-pub fn Walk.error_bound(self) -> u64 {
+pub fn PlainWalk.error_bound(self) -> u64 {
   claim every index in 0..@size() { @estimate_at(index).error_bound() <= result } by {
     // No estimate is worse than the one at the cursor, or a later one that hasn't had a 1.
     estimate.compare_errors(@leading(index), @leading(max(@cursor, @zeros_end - 1)))
@@ -101,7 +101,7 @@ pub fn Walk.error_bound(self) -> u64 {
 }
 
 // Takes eight answers, from the highest bit down. Any after the last question are padding.
-pub fn Walk.read_byte(edit self, byte: u8) {
+pub fn PlainWalk.read_byte(edit self, byte: u8) {
   claim @extends(old self)
   claim self == (old self).after_byte(byte)
 
@@ -116,7 +116,7 @@ pub fn Walk.read_byte(edit self, byte: u8) {
 }
 
 // Answers eight questions about the values, and returns the answers as read_byte takes them.
-pub fn Walk.write_byte(edit self, values: [Int]) -> u8 {
+pub fn PlainWalk.write_byte(edit self, values: [Int]) -> u8 {
   require values.size == @size()
   claim @size() == values.size
   claim if (old self).is_true_of(values) { @is_true_of(values) }
@@ -154,7 +154,7 @@ pub fn bit_of(byte: u8, position: Int) -> Bool {
   (u64(byte) >> (7 - position)) & 1 == 1
 }
 
-fn Walk.leading(self, index: Size) -> Leading {
+fn PlainWalk.leading(self, index: Size) -> Leading {
   require index < @size()
 
   Leading {
@@ -164,11 +164,11 @@ fn Walk.leading(self, index: Size) -> Leading {
   }
 }
 
-fn Walk.missing_digits(self, index: Size) -> Digits {
+fn PlainWalk.missing_digits(self, index: Size) -> Digits {
   if index < @cursor { @planes_left - 1 } else { @planes_left }
 }
 
-fn Walk.question(self) -> Question {
+fn PlainWalk.question(self) -> Question {
   require not @is_complete()
 
   if @known[@cursor] != 0 { return :digit }
@@ -186,7 +186,7 @@ fn level_of_half(size: Size) -> Level {
   Level((size - 1).bit_width() - 1)
 }
 
-fn Walk.true_answer(self, values: [Int]) -> Bool {
+fn PlainWalk.true_answer(self, values: [Int]) -> Bool {
   require not @is_complete(), values.size == @size()
 
   plane = @planes_left - 1
@@ -198,7 +198,7 @@ fn Walk.true_answer(self, values: [Int]) -> Bool {
 }
 
 // Records the answer to the current question. Either answer is possible for any question.
-fn Walk.learn(edit self, answer: Bool) {
+fn PlainWalk.learn(edit self, answer: Bool) {
   require not @is_complete()
   claim @extends(old self) and @is_ahead_of(old self)
   claim every values: List<Int> {
@@ -224,7 +224,7 @@ fn Walk.learn(edit self, answer: Bool) {
 }
 
 // Adds a digit to the value at the cursor, and moves past it.
-fn Walk.learn_digit(edit self, is_one: Bool, is_negative: Bool) {
+fn PlainWalk.learn_digit(edit self, is_one: Bool, is_negative: Bool) {
   require not @is_complete()
   claim @has_digit_answer(old self, is_one, is_negative) and @is_ahead_of(old self)
 
@@ -248,7 +248,7 @@ fn Walk.learn_digit(edit self, is_one: Bool, is_negative: Bool) {
 }
 
 // Records whether any value from the cursor up to `end` has a 1.
-fn Walk.learn_region(edit self, end: Size, any_one: Bool) {
+fn PlainWalk.learn_region(edit self, end: Size, any_one: Bool) {
   require not @is_complete(), @cursor < end <= @size()
   require if @search_end is some(search_end) { end < search_end }
   claim @has_region_answer(old self, end, any_one) and @is_ahead_of(old self)
@@ -265,7 +265,7 @@ fn Walk.learn_region(edit self, end: Size, any_one: Bool) {
 
 // Says whether the next eight questions are all for digits. In the lower planes they nearly always
 // are, and a whole byte can then be handled at once.
-fn Walk.asks_for_eight_digits(self) -> Bool {
+fn PlainWalk.asks_for_eight_digits(self) -> Bool {
   not @is_complete()
     and @cursor + 8 <= @size()
     and @known[@cursor..@cursor + 8].all(known => known != 0)
@@ -280,7 +280,7 @@ inline fn eight_digits(values: [Int], plane: Plane) -> u8 {
   byte
 }
 
-fn Walk.learn_eight_digits(edit self, byte: u8) {
+fn PlainWalk.learn_eight_digits(edit self, byte: u8) {
   require not @is_complete(), @cursor + 8 <= @size()
   proved require every index in @cursor..@cursor + 8 { @known[index] != 0 }
   claim every values: List<Int> {
@@ -315,7 +315,7 @@ inline fn add_eight_digits(edit known: [u64], plane: Plane, byte: u8) {
 }
 
 // Moves the cursor forward, or to the start of the next plane if this one is finished.
-fn Walk.move_to(edit self, index: Size) {
+fn PlainWalk.move_to(edit self, index: Size) {
   require not @is_complete(), @cursor < index <= @size()
   require if @search_end is some(end) { index < end }
 

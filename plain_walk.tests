@@ -1,5 +1,5 @@
 fn answers(values: [Int], planes: Digits) -> List<u8> {
-  var walk = Walk.new(values.size, planes), bytes = List<u8>()
+  var walk = PlainWalk.new(values.size, planes), bytes = List<u8>()
   while not walk.is_complete() { bytes.push(walk.write_byte(values)) }
   bytes
 }
@@ -16,7 +16,7 @@ test "a plain walk's answers, worked by hand" {
 test "one bit dismisses a region of any size" { expect answers(List.filled(1000, 0), 8) == [0] }
 
 test "the values before the cursor are a plane ahead" {
-  var walk = Walk.new(4, 3)
+  var walk = PlainWalk.new(4, 3)
 
   // The first is positive, the second negative, and the third has no 4.
   walk.read_byte(0b1110_11_10)
@@ -27,7 +27,7 @@ test "the values before the cursor are a plane ahead" {
 }
 
 test "a plain walk that reads the answers learns the values" (values: List<Int>) {
-  var walk = Walk.new(values.size, 64)
+  var walk = PlainWalk.new(values.size, 64)
   for byte in answers(values, 64) { walk.read_byte(byte) }
 
   expect walk.is_complete()

@@ -1,22 +1,24 @@
-// The terms that the walk's claims use, and lemmas about them.
+// The terms that the plain walk's claims use, and lemmas about them.
 
-part of walk
+part of plain_walk
 
 // Whether this walk has all the digits that an earlier one had.
-pub spec fn Walk.extends(self, earlier: Walk) -> Bool {
+pub spec fn PlainWalk.extends(self, earlier: PlainWalk) -> Bool {
   @size() == earlier.size()
     and every index in 0..@size() { @leading(index).extends(earlier.leading(index)) }
 }
 
 // The planes that are left, the values left in this plane, and the size of the search. Each answer
 // makes one of them smaller, and leaves those before it alone.
-pub spec fn Walk.work_left(self) -> (Int, Int, Int) {
+pub spec fn PlainWalk.work_left(self) -> (Int, Int, Int) {
   (@planes_left, @size() - @cursor, (@search_end else @size() + 1) - @cursor)
 }
 
-pub spec fn Walk.is_ahead_of(self, earlier: Walk) -> Bool { @work_left() < earlier.work_left() }
+pub spec fn PlainWalk.is_ahead_of(self, earlier: PlainWalk) -> Bool {
+  @work_left() < earlier.work_left()
+}
 
-pub proof fn intervals_narrow(later: Walk, earlier: Walk) {
+pub proof fn intervals_narrow(later: PlainWalk, earlier: PlainWalk) {
   require later.extends(earlier)
 
   claim every index in 0..later.size() {
@@ -26,12 +28,12 @@ pub proof fn intervals_narrow(later: Walk, earlier: Walk) {
   }
 }
 
-pub proof fn error_fits_planes(walk: Walk, planes: Digits) {
+pub proof fn error_fits_planes(walk: PlainWalk, planes: Digits) {
   claim if walk.planes_left <= planes { walk.error_bound() < 1 << planes }
 }
 
 // Whether all that the walk knows is true of these values.
-pub spec fn Walk.is_true_of(self, values: [Int]) -> Bool {
+pub spec fn PlainWalk.is_true_of(self, values: [Int]) -> Bool {
   @size() == values.size
     and (every index in 0..@size() { @leading(index).is_true_of(values[index]) })
     and if @search_end is some(end) {
@@ -39,7 +41,7 @@ pub spec fn Walk.is_true_of(self, values: [Int]) -> Bool {
     }
 }
 
-pub proof fn intervals_hold_values(walk: Walk, values: [Int]) {
+pub proof fn intervals_hold_values(walk: PlainWalk, values: [Int]) {
   require walk.is_true_of(values)
 
   claim every index, value in values {
@@ -49,7 +51,7 @@ pub proof fn intervals_hold_values(walk: Walk, values: [Int]) {
   }
 }
 
-pub proof fn estimates_are_middles(walk: Walk, values: [Int]) {
+pub proof fn estimates_are_middles(walk: PlainWalk, values: [Int]) {
   require walk.is_true_of(values)
 
   claim every index, value in values { walk.estimate_at(index).is_middle_for(value) } by {
@@ -58,7 +60,12 @@ pub proof fn estimates_are_middles(walk: Walk, values: [Int]) {
 }
 
 // Whether this is the earlier walk, with one more digit of the value that was at its cursor.
-spec fn Walk.has_digit_answer(self, earlier: Walk, is_one: Bool, is_negative: Bool) -> Bool {
+spec fn PlainWalk.has_digit_answer(
+  self,
+  earlier: PlainWalk,
+  is_one: Bool,
+  is_negative: Bool,
+) -> Bool {
   plane = earlier.planes_left - 1
   @size() == earlier.size() and plane >= 0 and @search_end is none and every index in 0..@size() {
     was = earlier.leading(index)
@@ -71,7 +78,7 @@ spec fn Walk.has_digit_answer(self, earlier: Walk, is_one: Bool, is_negative: Bo
   }
 }
 
-proof fn digit_answer(later: Walk, earlier: Walk, is_one: Bool, is_negative: Bool) {
+proof fn digit_answer(later: PlainWalk, earlier: PlainWalk, is_one: Bool, is_negative: Bool) {
   spec at = earlier.cursor
 
   require later.has_digit_answer(earlier, is_one, is_negative)
@@ -90,7 +97,7 @@ proof fn digit_answer(later: Walk, earlier: Walk, is_one: Bool, is_negative: Boo
 }
 
 // Whether this is the earlier walk, with a search begun in a region, or else that region dismissed.
-spec fn Walk.has_region_answer(self, earlier: Walk, end: Size, any_one: Bool) -> Bool {
+spec fn PlainWalk.has_region_answer(self, earlier: PlainWalk, end: Size, any_one: Bool) -> Bool {
   @size() == earlier.size()
     and earlier.planes_left > 0
     and earlier.cursor < end <= @size()
@@ -110,7 +117,7 @@ spec fn Walk.has_region_answer(self, earlier: Walk, end: Size, any_one: Bool) ->
     }
 }
 
-proof fn region_answer(later: Walk, earlier: Walk, end: Size, any_one: Bool) {
+proof fn region_answer(later: PlainWalk, earlier: PlainWalk, end: Size, any_one: Bool) {
   require later.has_region_answer(earlier, end, any_one)
 
   claim later.extends(earlier)
@@ -137,7 +144,7 @@ proof fn region_answer(later: Walk, earlier: Walk, end: Size, any_one: Bool) {
 }
 
 // The walk that reading a byte leaves.
-pub spec fn Walk.after_byte(self, byte: u8) -> Walk {
+pub spec fn PlainWalk.after_byte(self, byte: u8) -> PlainWalk {
   opaque
 
   if not @asks_for_eight_digits() { return @after_bits(byte, 8) }
@@ -146,7 +153,7 @@ pub spec fn Walk.after_byte(self, byte: u8) -> Walk {
   next
 }
 
-spec fn Walk.after_bits(self, byte: u8, count: Int) -> Walk {
+spec fn PlainWalk.after_bits(self, byte: u8, count: Int) -> PlainWalk {
   require 0 <= count <= 8
 
   if count == 0 { return self }
@@ -155,7 +162,7 @@ spec fn Walk.after_bits(self, byte: u8, count: Int) -> Walk {
   next
 }
 
-proof fn later_bits_are_ignored(walk: Walk, a: u8, b: u8, count: Int) {
+proof fn later_bits_are_ignored(walk: PlainWalk, a: u8, b: u8, count: Int) {
   require 0 <= count <= 8, every i in 0..count { bit_of(a, i) == bit_of(b, i) }
 
   claim walk.after_bits(a, count) == walk.after_bits(b, count)
