@@ -1,14 +1,6 @@
-// What the leading binary digits of one value say about it.
-
-part proofs/estimate
+// What a decoder shows of the values, for either kind of stream.
 
 must not panic
-
-// A number of binary digits. The magnitude of the lowest Int needs all 64.
-pub type Digits = Int where 0 <= it <= 64
-
-// A digit's position, where 0 is the ones.
-pub type Plane = Int where 0 <= it < 64
 
 // The numbers from low to high, inclusive.
 pub data ValueRange { low: Int, high: Int } where low <= high
@@ -27,62 +19,9 @@ pub spec fn Estimate.is_inside(self, other: Estimate) -> Bool {
 // Whether no other number in the interval is nearer to its middle.
 pub spec fn Estimate.is_in_middle(self) -> Bool { -1 <= @low + @high - 2 * @value <= 1 }
 
-// Whether this is the right middle value for the true one. Of two, that's the one nearer to zero,
-// which is how `/` rounds, but it's the lower one for the lowest Int once its sign is known.
+// Whether this is the middle value that a plain stream gives the true one. Of two, that's the one
+// nearer to zero, as `/` rounds, but it's the lower one for the lowest Int once its sign is known.
 pub spec fn Estimate.is_middle_for(self, true_value: Int) -> Bool {
   is_lowest = true_value == Int.min_value() and @high < 0
   @value == (if is_lowest { (@low + @high).floor_div(2) } else { (@low + @high) / 2 })
-}
-
-pub fn magnitude_of(value: Int) -> u64 {
-  if value < 0 { u64(0) -% u64.wrap(value) } else { u64(value) }
-}
-
-pub fn has_one(value: Int, plane: Plane) -> Bool { (magnitude_of(value) >> plane) & 1 == 1 }
-
-// Returns the largest number that has this many digits.
-pub fn all_ones(digits: Digits) -> u64 {
-  if digits == 64 { u64.max_value() } else { (u64(1) << digits) - 1 }
-}
-
-// This can't go in proofs/, since a claim on PlainWalk uses it, and importers need those.
-pub spec fn ends_in_zeros(known: u64, count: Digits) -> Bool {
-  opaque
-
-  known & all_ones(count) == 0
-}
-
-pub fn with_digit(known: u64, plane: Plane, is_one: Bool) -> u64 { known | (u64(is_one) << plane) }
-
-// A value's magnitude except for its last `missing` digits, which are zeros in `known`. The sign
-// only counts if `known` isn't 0, as it isn't sent until then.
-pub data Leading { known: u64, is_negative: Bool, missing: Digits }
-
-pub fn Leading.estimate(self) -> Estimate {
-  require @known & all_ones(@missing) == 0
-  claim (result.low == result.high) == (@missing == 0)
-  claim result.is_in_middle()
-
-  // Once the sign is known, the interval has just the numbers that the missing digits could make.
-  claim if @known != 0 { result.high - result.low + 1 == 1 << @missing }
-
-  if @known == 0 {
-    if @missing == 64 {
-      return Estimate { value: 0, low: Int.min_value(), high: Int.max_value() }
-    }
-
-    reach = Int(all_ones(@missing))
-    return Estimate { value: 0, low: -reach, high: reach }
-  }
-
-  // Only the lowest Int has a magnitude of 2^63, and wrapping turns that magnitude back into it.
-  // Its interval then reaches upward, so that it stays among the Ints and has the usual width.
-  nearest = Int.wrap(@known)
-  furthest = Int.wrap(@known | all_ones(@missing))
-  middle = nearest + (furthest - nearest) / 2
-  if @is_negative and nearest > 0 {
-    Estimate { value: -middle, low: -furthest, high: -nearest }
-  } else {
-    Estimate { value: middle, low: nearest, high: furthest }
-  }
 }

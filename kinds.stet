@@ -6,9 +6,10 @@ must not panic
 
 import ./estimate { Estimate, ValueRange }
 import ./plain_header { PlainHeader, plain_header_size }
-import ./plain_walk { PlainWalk, ValueCount }
+import ./plain_walk { PlainWalk }
 import ./smooth_header { SmoothHeader, begins_smooth, smooth_header_size }
 import ./smooth_walk { SmoothWalk }
+import ./walks { ValueCount }
 
 pub type AnyHeader = plain(PlainHeader) | smooth(SmoothHeader)
 

@@ -6,7 +6,7 @@
 
 must not panic
 
-import ./estimate { Digits }
+import ./walks { Digits }
 
 pub const plain_header_size = 11
 

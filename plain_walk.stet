@@ -1,8 +1,4 @@
-// The walk through a plain stream's bit planes, which the encoder and the decoder both take.
-//
-// A walk holds what the receiver knows, and from that alone it picks the next yes-or-no question.
-// The encoder answers from the array and sends the answer as one bit. The decoder gives that bit
-// to its own walk, so the two stay in step, and the questions are never sent.
+// The walk through a plain stream's bit planes. walks.stet says what a walk is.
 //
 // Each plane goes from the start of the array to its end. A value that has had a 1 is asked for its
 // digit. The others are grouped in regions, and one "no" dismisses a region. A "yes" starts a
@@ -13,11 +9,9 @@ part proofs/plain_walk, proofs/plain_regions, proofs/plain_length
 
 must not panic
 
-import ./estimate { Digits, Estimate, Leading, Plane, all_ones, ends_in_zeros, has_one, with_digit }
-
-// A number of values that a list can hold. Asking for a longer list stops the program as out of
-// memory, which no claim would notice, so it takes a type to rule that out.
-pub type ValueCount = Int where 0 <= it <= Size.max_items()
+import ./estimate { Estimate }
+import ./plain_digits { Leading, Plane, all_ones, ends_in_zeros, has_one, with_digit }
+import ./walks { Digits, ValueCount, bit_of }
 
 // The base 2 logarithm of a region's size.
 type Level = u8 where it <= 56
@@ -50,7 +44,7 @@ pub type PlainWalk {
 pub fn PlainWalk.new(size: ValueCount, planes: Digits) -> PlainWalk {
   claim result.size() == size
   claim every values: List<Int> {
-    if values.size == size and values.all(value => estimate.fits(value, planes)) {
+    if values.size == size and values.all(value => plain_digits.fits(value, planes)) {
       result.is_true_of(values)
     }
   }
@@ -83,7 +77,7 @@ pub fn PlainWalk.estimate_at(self, index: Size) -> Estimate {
 pub fn PlainWalk.error_bound(self) -> u64 {
   claim every index in 0..@size() { @estimate_at(index).error_bound() <= result } by {
     // No estimate is worse than the one at the cursor, or a later one that hasn't had a 1.
-    estimate.compare_errors(@leading(index), @leading(max(@cursor, @zeros_end - 1)))
+    plain_digits.compare_errors(@leading(index), @leading(max(@cursor, @zeros_end - 1)))
   }
 
   claim result == 0 or any index in 0..@size() { @estimate_at(index).error_bound() == result }
@@ -145,13 +139,6 @@ pub fn PlainWalk.write_byte(edit self, values: [Int]) -> u8 {
   }
 
   byte
-}
-
-// Returns one of a byte's answers, where 0 is the first.
-pub fn bit_of(byte: u8, position: Int) -> Bool {
-  require 0 <= position < 8
-
-  (u64(byte) >> (7 - position)) & 1 == 1
 }
 
 fn PlainWalk.leading(self, index: Size) -> Leading {

@@ -6,8 +6,8 @@
 
 must not panic
 
-import ./estimate { Digits }
 import ./sharpen { Decoder, Encoded, Refusal, ValueRange }
+import ./walks { Digits }
 
 pub table Kind | header_size: Size {
   plain        | 11

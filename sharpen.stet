@@ -15,12 +15,14 @@ part proofs/sharpen, proofs/smooth_stream
 must not panic
 must terminate
 
-import ./estimate { Digits, magnitude_of }
+import ./estimate
 import ./kinds { AnyHeader, AnyWalk, header_size_of }
+import ./plain_digits { magnitude_of }
 import ./plain_header { PlainHeader }
-import ./plain_walk { PlainWalk, ValueCount }
+import ./plain_walk { PlainWalk }
 import ./smooth_header { SmoothHeader }
 import ./smooth_walk { SmoothWalk, is_shifted }
+import ./walks { Digits, ValueCount }
 
 pub type Estimate = estimate.Estimate
 pub type ValueRange = estimate.ValueRange
@@ -143,7 +145,7 @@ pub fn Encoded.packets_for(self, tolerance: u64, packet_size: Int) -> List<u8>? 
 }
 
 fn planes_needed(values: [Int]) -> Digits {
-  claim every value in values { estimate.fits(value, result) }
+  claim every value in values { plain_digits.fits(value, result) }
   claim has_no_spare_plane(values, result)
 
   var largest = u64(0)

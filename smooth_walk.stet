@@ -1,5 +1,4 @@
-// The walk of a smooth stream. As in plain_walk.stet, it holds what the receiver knows and picks
-// the next yes-or-no question, and the stream has one bit for each answer.
+// The walk through a smooth stream's planes. walks.stet says what a walk is.
 //
 // Every interval starts as the array's range. Each plane goes from the start of the array to its
 // end, and halves each interval's width (high - low), rounding down, until that's 0. An interval
@@ -22,8 +21,8 @@ part proofs/smooth_walk, proofs/smooth_baseline, proofs/smooth_stretches
 
 must not panic
 
-import ./estimate { Digits, Estimate, ValueRange }
-import ./plain_walk { ValueCount, bit_of }
+import ./estimate { Estimate, ValueRange }
+import ./walks { Digits, ValueCount, bit_of }
 
 type Half = lower | middle | upper
 

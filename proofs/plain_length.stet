@@ -263,7 +263,7 @@ proof fn searches_only_for_large(walk: PlainWalk, values: [Int], starts: [Bool],
   prove every index in 0..walk.size() {
     if walk.known[index] != 0 { not (-(1 << ignored) < values[index] < 1 << ignored) }
   } by {
-    estimate.found_is_large(walk.leading(index), values[index], ignored)
+    plain_digits.found_is_large(walk.leading(index), values[index], ignored)
   }
 
   // A search is on its way to one more large value, which hasn't been found yet.

@@ -24,7 +24,7 @@ pub proof fn intervals_narrow(later: PlainWalk, earlier: PlainWalk) {
   claim every index in 0..later.size() {
     later.estimate_at(index).is_inside(earlier.estimate_at(index))
   } by {
-    estimate.more_digits_narrow(later.leading(index), earlier.leading(index))
+    plain_digits.more_digits_narrow(later.leading(index), earlier.leading(index))
   }
 }
 
@@ -47,7 +47,7 @@ pub proof fn intervals_hold_values(walk: PlainWalk, values: [Int]) {
   claim every index, value in values {
     walk.estimate_at(index).low <= value <= walk.estimate_at(index).high
   } by {
-    estimate.true_digits_hold_value(walk.leading(index), value)
+    plain_digits.true_digits_hold_value(walk.leading(index), value)
   }
 }
 
@@ -55,7 +55,7 @@ pub proof fn estimates_are_middles(walk: PlainWalk, values: [Int]) {
   require walk.is_true_of(values)
 
   claim every index, value in values { walk.estimate_at(index).is_middle_for(value) } by {
-    estimate.true_digits_give_middle(walk.leading(index), value)
+    plain_digits.true_digits_give_middle(walk.leading(index), value)
   }
 }
 
@@ -139,7 +139,7 @@ proof fn region_answer(later: PlainWalk, earlier: PlainWalk, end: Size, any_one:
       }
     }
   } by {
-    estimate.true_digit(later.leading(index), earlier.leading(index), false, values[index])
+    plain_digits.true_digit(later.leading(index), earlier.leading(index), false, values[index])
   }
 }
 

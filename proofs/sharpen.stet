@@ -81,7 +81,7 @@ proof fn writing_keeps_up(values: [Int], start: AnyWalk, stream: [u8], longer: [
 
 // Whether some value needs the highest of these planes.
 spec fn has_no_spare_plane(values: [Int], planes: Digits) -> Bool {
-  planes == 0 or any value in values { not estimate.fits(value, planes - 1) }
+  planes == 0 or any value in values { not plain_digits.fits(value, planes - 1) }
 }
 
 pub spec fn Encoded.header_size(self) -> Size { header_size_of(@bytes) }
@@ -375,7 +375,7 @@ internal proof fn cut_has_few_answers(
   tolerance: u64,
 ) {
   require encoded.is_plain_stream_of(values), values.size <= 1 << 48, values.size <= 1 << depth
-  require every value in values { estimate.fits(value, digits) }
+  require every value in values { plain_digits.fits(value, digits) }
   require ignored <= digits, tolerance >= (1 << ignored) - 1
 
   spec cut = encoded.cut_for(tolerance)

@@ -1,6 +1,6 @@
-// Facts about one value's digits, so that the walk's proofs needn't look at bits.
+// Facts about one value's digits, so that the plain walk's proofs needn't look at bits.
 
-part of estimate
+part of plain_digits
 
 // Whether these digits are the earlier ones, with any number of others after them.
 pub spec fn Leading.extends(self, earlier: Leading) -> Bool {
