@@ -206,7 +206,7 @@ pub proof fn stream_is_short(values: [Int], digits: Digits, depth: Digits) {
 
   if sharpen.encode(values) returns encoded {
     // The whole stream is the cut for a tolerance of 0, which ignores no digits.
-    sharpen.cut_has_few_answers(encoded, values, digits, depth, 0, 0)
+    sharpen.plain_cut_has_few_answers(encoded, values, digits, depth, 0, 0)
   }
 }
 
@@ -231,7 +231,7 @@ pub proof fn cut_is_early(
   }
 
   if sharpen.encode(values) returns encoded {
-    sharpen.cut_has_few_answers(encoded, values, digits, depth, ignored, tolerance)
+    sharpen.plain_cut_has_few_answers(encoded, values, digits, depth, ignored, tolerance)
   }
 }
 

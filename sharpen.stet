@@ -8,7 +8,7 @@
 
 pub module
 
-part proofs/sharpen, proofs/smooth_stream
+part proofs/sharpen, proofs/plain_stream, proofs/smooth_stream
 
 // A program that makes these demands proves them of this package again (test/importers.sh). That
 // can fail where a `proved require` calls a function, even Int.max_value(), so none here does.
@@ -17,8 +17,8 @@ must terminate
 
 import ./estimate
 import ./kinds { AnyHeader, AnyWalk, header_size_of }
-import ./plain_digits { magnitude_of }
-import ./plain_header { PlainHeader }
+import ./plain_digits
+import ./plain_header { PlainHeader, plain_header_size }
 import ./plain_walk { PlainWalk }
 import ./smooth_header { SmoothHeader }
 import ./smooth_walk { SmoothWalk, is_shifted }
@@ -28,7 +28,7 @@ pub type Estimate = estimate.Estimate
 pub type ValueRange = estimate.ValueRange
 
 // The size of the shortest prefix that gives any estimates, for a plain stream and a smooth one.
-pub const header_size = plain_header.plain_header_size
+pub const header_size = plain_header_size
 pub const smooth_header_size = smooth_header.smooth_header_size
 
 const max_packet_size = 65_535
@@ -49,10 +49,7 @@ pub fn encode(values: [Int]) -> Encoded {
   claim result.is_plain_stream_of(values)
   claim terminates
 
-  stream_with(
-    :plain(PlainHeader { planes: planes_needed(values), value_count: u64(values.size) }),
-    values,
-  )
+  stream_with(:plain(PlainHeader.describing(values)), values)
 }
 
 // Encodes any array of Ints as a smooth stream, in which a baseline is free and close neighbors are
@@ -142,15 +139,6 @@ pub fn Encoded.packets_for(self, tolerance: u64, packet_size: Int) -> List<u8>? 
   var packets = copy @bytes.first_items(size)
   packets.grow_to(size, filler)
   packets
-}
-
-fn planes_needed(values: [Int]) -> Digits {
-  claim every value in values { plain_digits.fits(value, result) }
-  claim has_no_spare_plane(values, result)
-
-  var largest = u64(0)
-  for value in values { largest = max(largest, magnitude_of(value)) }
-  largest.bit_width()
 }
 
 pub type Refusal = not_a_stream | too_many_values(u64) | bytes_after_end

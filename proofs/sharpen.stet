@@ -1,4 +1,4 @@
-// The terms that the encoder's and decoder's claims use, and lemmas about them.
+// The terms that the encoder's and decoder's claims use, and lemmas about streams of either kind.
 
 part of sharpen
 
@@ -79,11 +79,6 @@ proof fn writing_keeps_up(values: [Int], start: AnyWalk, stream: [u8], longer: [
   claim is_written_for(values, start, longer)
 }
 
-// Whether some value needs the highest of these planes.
-spec fn has_no_spare_plane(values: [Int], planes: Digits) -> Bool {
-  planes == 0 or any value in values { not plain_digits.fits(value, planes - 1) }
-}
-
 pub spec fn Encoded.header_size(self) -> Size { header_size_of(@bytes) }
 
 spec fn Encoded.header(self) -> AnyHeader? {
@@ -102,16 +97,6 @@ pub spec fn Encoded.is_stream_of(self, values: [Int]) -> Bool {
       sent = walk_at(start, @bytes, size)
       sent.is_true_of(values) and sent.is_complete() == (size == @bytes.size)
     }
-}
-
-pub spec fn Encoded.is_plain_stream_of(self, values: [Int]) -> Bool {
-  @is_stream_of(values)
-    and @header() is some(:plain(head))
-    and has_no_spare_plane(values, head.planes)
-}
-
-pub spec fn Encoded.is_smooth_stream_of(self, values: [Int]) -> Bool {
-  @is_stream_of(values) and @header() is some(:smooth(head)) and head.describes(values)
 }
 
 spec fn Decoder.after_byte(self, byte: u8) -> Decoder {
@@ -287,7 +272,7 @@ pub proof fn prefix_gives_middles(encoded: Encoded, values: [Int], max_values: S
   spec decoder = Decoder.new(max_values).after(encoded.bytes[..size])
   claim every index, value in values {
     if decoder.estimate_at(index) is some(shown) {
-      if encoded.header_size() == header_size {
+      if encoded.header_size() == plain_header_size {
         shown.is_middle_for(value)
       } else {
         shown.value == (shown.low + shown.high) / 2
@@ -336,67 +321,5 @@ pub proof fn filler_adds_nothing(encoded: Encoded, values: [Int], max_values: Si
   if sent.size > end {
     end_is_final(fresh.after(sent[..end]), sent[end..])
     pieces_join(fresh, sent[..end], sent[end..])
-  }
-}
-
-// Each byte after the header has eight answers, except that the last may have as few as one.
-proof fn prefix_takes_answers(
-  start: PlainWalk,
-  stream: [u8],
-  size: Int,
-  planes: Digits,
-  depth: Digits,
-) {
-  require header_size <= size <= stream.size, start.can_have_taken(0, planes, depth)
-  require every shorter in header_size..size {
-    not walk_at(:plain(start), stream, shorter).is_complete()
-  }
-
-  spec sent = walk_at(:plain(start), stream, size)
-  spec padding = if size > header_size and sent.is_complete() { 7 } else { 0 }
-  claim sent is :plain(inner)
-    and inner.can_have_taken(8 * (size - header_size) - padding, planes, depth)
-
-  if size > header_size {
-    prefix_takes_answers(start, stream, size - 1, planes, depth)
-    spec answers = 8 * (size - 1 - header_size)
-    if walk_at(:plain(start), stream, size - 1) is :plain(before) {
-      plain_walk.byte_takes_answers(before, stream[size - 1], answers, planes, depth)
-    }
-  }
-}
-
-internal proof fn cut_has_few_answers(
-  encoded: Encoded,
-  values: [Int],
-  digits: Digits,
-  depth: Digits,
-  ignored: Digits,
-  tolerance: u64,
-) {
-  require encoded.is_plain_stream_of(values), values.size <= 1 << 48, values.size <= 1 << depth
-  require every value in values { plain_digits.fits(value, digits) }
-  require ignored <= digits, tolerance >= (1 << ignored) - 1
-
-  spec cut = encoded.cut_for(tolerance)
-  claim 8 * (cut - header_size) - 7 <= plain_walk.answer_limit(values, digits, depth, ignored)
-
-  spec stream = encoded.bytes
-  if encoded.header() is some(:plain(head)) {
-    spec start = PlainWalk.new(values.size, head.planes)
-
-    // The stream has no spare plane, so it has no more than the values have digits.
-    prove head.planes <= digits
-    if cut > header_size {
-      // One byte short of the cut, the walk is still in a plane that isn't ignored.
-      plain_walk.new_walk_took_none(values.size, head.planes, depth)
-      prefix_takes_answers(start, stream, cut - 1, head.planes, depth)
-      if walk_at(:plain(start), stream, cut - 1) is :plain(sent) {
-        prove error_at(:plain(start), stream, cut - 1) == sent.error_bound()
-        plain_walk.error_fits_planes(sent, ignored)
-        spec answers = 8 * (cut - 1 - header_size)
-        plain_walk.walk_is_short(sent, values, answers, head.planes, depth, ignored)
-      }
-    }
   }
 }

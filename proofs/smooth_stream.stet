@@ -2,6 +2,10 @@
 
 part of sharpen
 
+pub spec fn Encoded.is_smooth_stream_of(self, values: [Int]) -> Bool {
+  @is_stream_of(values) and @header() is some(:smooth(head)) and head.describes(values)
+}
+
 // The walk that a stream's first `size` bytes leave, if it's a smooth one.
 spec fn Encoded.smooth_walk_at(self, count: ValueCount, size: Int) -> SmoothWalk? {
   require size <= @bytes.size
