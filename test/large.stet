@@ -1,14 +1,14 @@
-// Times both formats on large arrays of several kinds, and checks their sizes and what comes back.
-// Its one argument is the number of values, which is a million if it's left out.
+// Times both kinds of stream on large arrays of several shapes, and checks their sizes and what
+// comes back. Its one argument is the number of values, which is a million if it's left out.
 import random
 import sharpen { Decoder, Encoded }
 
-type Kind = noise | wave | sparse | full_range | timestamps
-type Format = plain | smooth
+type Shape = noise | wave | sparse | full_range | timestamps
+type Kind = plain | smooth
 
-fn sample(kind: Kind, size: Size) -> List<Int> {
+fn sample(shape: Shape, size: Size) -> List<Int> {
   var rng = random.new(1)
-  List.filled_by(size, i => match kind {
+  List.filled_by(size, i => match shape {
     :noise => rng.below(1 << 16) - (1 << 15)
     :wave => (30_000.0 * (F64(i) / 5000.0).sin()).to_int_clamped(-30_000, 30_000) + rng.below(16)
     :sparse => if rng.below(1000) == 0 { rng.below(1 << 32) } else { 0 }
@@ -119,11 +119,11 @@ fn check_estimates(decoder: Decoder, values: [Int], tolerance: u64) {
   }
 }
 
-fn measure(kind: Kind, format: Format, size: Size) {
-  name = "{format} {kind}"
-  values = sample(kind, size)
+fn measure(shape: Shape, kind: Kind, size: Size) {
+  name = "{kind} {shape}"
+  values = sample(shape, size)
   started = Clock.monotonic()
-  encoded = if format is :plain { sharpen.encode(values) } else { sharpen.encode_smooth(values) }
+  encoded = if kind is :plain { sharpen.encode(values) } else { sharpen.encode_smooth(values) }
   encoded_at = Clock.monotonic()
 
   // The first part is the cut for a tolerance, and the second is the rest.
@@ -139,7 +139,7 @@ fn measure(kind: Kind, format: Format, size: Size) {
   decoded_at = Clock.monotonic()
   if decoder.exact_values() != values { panic("the array wasn't restored") }
 
-  expected = if format is :plain { plain_size(values) } else { smooth_size(values) }
+  expected = if kind is :plain { plain_size(values) } else { smooth_size(values) }
   if encoded.bytes.size != expected {
     panic("the {name} stream has {encoded.bytes.size} bytes, and the format gives {expected}")
   }
@@ -157,13 +157,13 @@ fn main() -> u8 {
     [] => 1_000_000
     [text] if text.to_int() is some(n) and 0 <= n <= Size.largest() => n
     else => {
-      Log.line("usage: bench [NUMBER_OF_VALUES]")
+      Log.line("usage: large [NUMBER_OF_VALUES]")
       return 2
     }
   }
 
-  for kind in Kind.all {
-    for format in Format.all { measure(kind, format, size) }
+  for shape in Shape.all {
+    for kind in Kind.all { measure(shape, kind, size) }
   }
 
   0
