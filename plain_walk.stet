@@ -11,9 +11,10 @@ must not panic
 
 import ./estimate { Estimate }
 import ./plain_digits { Leading, Plane, all_ones, ends_in_zeros, has_one, with_digit }
-import ./walks { Digits, ValueCount, bit_of }
+import ./walks { Digits, ValueCount, bit_of, max_list_size }
 
-// The base 2 logarithm of a region's size.
+// The base 2 logarithm of a region's size. No Size is over 2^56, and this limit lets the compiler
+// see that adding a region's size to an index can't overflow.
 type Level = u8 where it <= 56
 
 // Each question is about the current plane, and begins at the cursor.
@@ -269,6 +270,8 @@ inline fn eight_digits(values: [Int], plane: Plane) -> u8 {
 
 fn PlainWalk.learn_eight_digits(edit self, byte: u8) {
   require not @is_complete(), @cursor + 8 <= @size()
+
+  // This spells out asks_for_eight_digits(), as a call here would break strict importers.
   proved require every index in @cursor..@cursor + 8 { @known[index] != 0 }
   claim every values: List<Int> {
     if (old self).is_true_of(values) and every i in 0..8 {

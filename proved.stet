@@ -7,8 +7,9 @@
 must not panic
 
 import ./sharpen { Decoder, Encoded, Refusal, ValueRange }
-import ./walks { Digits }
+import ./walks { Digits, max_list_size }
 
+// The sizes are written out, so that the claims don't take them from the code that they check.
 pub table Kind | header_size: Size {
   plain        | 11
   smooth       | 27
@@ -202,7 +203,9 @@ pub proof fn stream_is_short(values: [Int], digits: Digits, depth: Digits) {
 
   // A region takes a bit in each plane, and one to be split off. A sign takes one too.
   spec bits = digits * regions + (regions - 1) + nonzero
-  claim if sharpen.encode(values) returns encoded { encoded.bytes.size <= 11 + bits.ceil_div(8) }
+  claim if sharpen.encode(values) returns encoded {
+    encoded.bytes.size <= Kind.plain.header_size + bits.ceil_div(8)
+  }
 
   if sharpen.encode(values) returns encoded {
     // The whole stream is the cut for a tolerance of 0, which ignores no digits.
@@ -227,7 +230,7 @@ pub proof fn cut_is_early(
   spec regions = min(values.size, 1 + large * depth)
   spec bits = (digits - ignored) * regions + (regions - 1) + large
   claim if sharpen.encode(values) returns encoded {
-    encoded.cut_for(tolerance) <= 11 + bits.ceil_div(8)
+    encoded.cut_for(tolerance) <= Kind.plain.header_size + bits.ceil_div(8)
   }
 
   if sharpen.encode(values) returns encoded {
@@ -238,7 +241,7 @@ pub proof fn cut_is_early(
 pub proof fn zeros_are_just_a_header(values: [Int]) {
   require every value in values { value == 0 }
 
-  claim if sharpen.encode(values) returns encoded { encoded.bytes.size == 11 }
+  claim if sharpen.encode(values) returns encoded { encoded.bytes.size == Kind.plain.header_size }
 
   stream_is_short(values, 0, 64)
 }
@@ -250,21 +253,23 @@ pub fn range_comes_first(values: [Int], max_values: Size, size: Size, index: Siz
   claim succeeds and result
 
   encoded = sharpen.encode_smooth(values)
-  if not (27 <= size <= encoded.bytes.size) { return true }
+  if not (Kind.smooth.header_size <= size <= encoded.bytes.size) { return true }
   proof sharpen.prefix_holds_values(encoded, values, max_values, size)
   proof sharpen.header_gives_range(encoded, values, max_values, size)
   var decoder = Decoder.new(max_values)
   decoder.push(encoded.bytes[..size])
   range = decoder.range() else return values.is_empty()
   if values.min() != range.low or values.max() != range.high { return false }
-  if size > 27 or index >= values.size { return true }
+  if size > Kind.smooth.header_size or index >= values.size { return true }
   decoder.estimate_at(index) is some(shown) and shown.low == range.low and shown.high == range.high
 }
 
 pub proof fn equal_values_are_just_a_header(values: [Int]) {
   require every value in values { value == values[0] }
 
-  claim if sharpen.encode_smooth(values) returns encoded { encoded.bytes.size == 27 }
+  claim if sharpen.encode_smooth(values) returns encoded {
+    encoded.bytes.size == Kind.smooth.header_size
+  }
 }
 
 // However rough the values are, a smooth stream has at most two bits more for each than the
@@ -283,8 +288,9 @@ pub proof fn smooth_stream_is_short(
   require ignored <= digits, tolerance >= (1 << ignored) - 1
 
   claim if sharpen.encode_smooth(values) returns encoded {
-    encoded.bytes.size <= 27 + ((digits + 2) * values.size).ceil_div(8)
-      and encoded.cut_for(tolerance) <= 27 + ((digits + 2 - ignored) * values.size).ceil_div(8)
+    encoded.bytes.size <= Kind.smooth.header_size + ((digits + 2) * values.size).ceil_div(8)
+      and encoded.cut_for(tolerance)
+        <= Kind.smooth.header_size + ((digits + 2 - ignored) * values.size).ceil_div(8)
   }
 
   if sharpen.encode_smooth(values) returns encoded {
@@ -308,7 +314,7 @@ pub proof fn stretches_are_cheap(values: [Int], digits: Digits, depth: Digits) {
   spec changes = range_list(1, values.size).count(i => values[i] != values[i - 1])
   spec regions = 1 + changes * depth
   claim if sharpen.encode_smooth(values) returns encoded {
-    encoded.bytes.size <= 27 + (2 * (digits + 1) * regions).ceil_div(8)
+    encoded.bytes.size <= Kind.smooth.header_size + (2 * (digits + 1) * regions).ceil_div(8)
   }
 
   if sharpen.encode_smooth(values) returns encoded {
@@ -347,7 +353,7 @@ pub fn baseline_moves_each_interval(
   claim succeeds and result
 
   (a, b) = (sharpen.encode_smooth(values), sharpen.encode_smooth(moved))
-  if not (27 <= size <= a.bytes.size) { return true }
+  if not (Kind.smooth.header_size <= size <= a.bytes.size) { return true }
   proof sharpen.prefixes_are_shifted(a, b, values, moved, shift, max_values, size)
   proof sharpen.prefix_holds_values(a, values, max_values, size)
   proof sharpen.prefix_holds_values(b, moved, max_values, size)
@@ -369,9 +375,11 @@ pub fn header_gets_the_right_answer(bytes: [u8], max_values: Size) -> Bool {
   proof sharpen.header_decides(bytes, max_values)
   var decoder = Decoder.new(max_values)
   refusal = refusal_of(edit decoder, bytes)
-  if bytes.size < 11 { return refusal is none and decoder.size() is none }
+  if bytes.size < Kind.plain.header_size { return refusal is none and decoder.size() is none }
   is_smooth = bytes[0] == 'S' and bytes[1] == 'M' and bytes[2] == '1'
-  if is_smooth and bytes.size < 27 { return refusal is none and decoder.size() is none }
+  if is_smooth and bytes.size < Kind.smooth.header_size {
+    return refusal is none and decoder.size() is none
+  }
 
   count = bytes.load_be64(3)
   var is_header = bytes[0] == 'S' and bytes[1] == '1' and bytes[2] <= 64
@@ -386,8 +394,8 @@ pub fn header_gets_the_right_answer(bytes: [u8], max_values: Size) -> Bool {
     return refusal is some(:not_a_stream) and decoder.size() is none
   }
 
-  // No list has over 2^48 items, so no limit allows more.
-  if count > u64(max_values) or count > 1 << 48 {
+  // No limit allows more values than a list can hold.
+  if count > u64(max_values) or count > max_list_size {
     return refusal == Refusal.too_many_values(count) and decoder.size() is none
   }
 

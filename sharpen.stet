@@ -10,8 +10,8 @@ pub module
 
 part proofs/sharpen, proofs/plain_stream, proofs/smooth_stream
 
-// A program that makes these demands proves them of this package again (test/importers.sh). That
-// can fail where a `proved require` calls a function, even Int.max_value(), so none here does.
+// A strict importer, which makes these demands too, proves them of this package again. That can
+// fail where a `proved require` calls a function, so none here does (test/importers.sh).
 must not panic
 must terminate
 
@@ -22,7 +22,7 @@ import ./plain_header { PlainHeader, plain_header_size }
 import ./plain_walk { PlainWalk }
 import ./smooth_header { SmoothHeader }
 import ./smooth_walk { SmoothWalk, is_shifted }
-import ./walks { Digits, ValueCount }
+import ./walks { Digits, ValueCount, max_list_size }
 
 pub type Estimate = estimate.Estimate
 pub type ValueRange = estimate.ValueRange

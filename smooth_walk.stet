@@ -22,7 +22,7 @@ part proofs/smooth_walk, proofs/smooth_baseline, proofs/smooth_stretches
 must not panic
 
 import ./estimate { Estimate, ValueRange }
-import ./walks { Digits, ValueCount, bit_of }
+import ./walks { Digits, ValueCount, bit_of, max_list_size }
 
 type Half = lower | middle | upper
 
@@ -207,6 +207,8 @@ inline fn SmoothWalk.split(edit self) {
 // Leaves each value of the region the half with this rise, and moves to the next region.
 inline fn SmoothWalk.narrow(edit self, rise: u64) {
   require not @is_complete()
+
+  // This spells out @rise(:upper), as a call here would break strict importers.
   proved require rise <= @width - @width / 2
   claim @has_narrowed(old self, rise)
 
@@ -225,17 +227,20 @@ fn first_question(region_size: Size) -> Question {
   if region_size > 1 { :misses_both_ends } else { :misses_lower_half }
 }
 
+// The requires below can't call Int.max_value() themselves, as that would break strict importers.
+const highest_int = Int.max_value()
+
 // A distance between Ints can be too large for an Int. These two wrap in place of using an i128,
 // which would double the walk's time, and their claims say that they're exact all the same.
 inline fn above(low: Int, distance: u64) -> Int {
-  proved require low + distance < 1 << 63
+  proved require low + distance <= highest_int
   claim result == low + distance
 
   low +% Int.wrap(distance)
 }
 
 inline fn is_outside(value: Int, low: Int, width: u64) -> Bool {
-  proved require low + width < 1 << 63
+  proved require low + width <= highest_int
   claim result == not (low <= value <= low + width)
 
   u64.wrap(value -% low) > width

@@ -10,6 +10,10 @@ must not panic
 // memory, which no claim would notice, so it takes a type to rule that out.
 pub type ValueCount = Int where 0 <= it <= Size.max_items()
 
+// Size.max_items(), for the proofs. It's written out so that they don't share ValueCount's limit,
+// and so check it.
+pub const max_list_size = 1 << 48
+
 // A number of binary digits. The magnitude of the lowest Int needs all 64.
 pub type Digits = Int where 0 <= it <= 64
 

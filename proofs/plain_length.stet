@@ -166,7 +166,7 @@ pub spec fn PlainWalk.can_have_taken(self, answers: Int, planes: Digits, depth: 
 }
 
 pub proof fn new_walk_took_none(size: Size, planes: Digits, depth: Digits) {
-  require 0 < size <= 1 << 48, size <= 1 << depth
+  require 0 < size <= max_list_size, size <= 1 << depth
 
   claim PlainWalk.new(size, planes).can_have_taken(0, planes, depth)
 

@@ -41,7 +41,9 @@ internal proof fn plain_cut_has_few_answers(
   ignored: Digits,
   tolerance: u64,
 ) {
-  require encoded.is_plain_stream_of(values), values.size <= 1 << 48, values.size <= 1 << depth
+  require encoded.is_plain_stream_of(values),
+    values.size <= max_list_size,
+    values.size <= 1 << depth
   require every value in values { plain_digits.fits(value, digits) }
   require ignored <= digits, tolerance >= (1 << ignored) - 1
 

@@ -48,7 +48,7 @@ proof fn milestones_keep_up(
   require stream.is_prefix_of(longer),
     start.header_size() <= stream.size,
     longer.size == stream.size + 1
-  require are_milestones(were, start, stream), stream.size <= 1 << 48
+  require are_milestones(were, start, stream), stream.size <= max_list_size
 
   spec error_bound = walk_at(start, stream, stream.size).error_bound()
 
@@ -87,7 +87,7 @@ spec fn Encoded.header(self) -> AnyHeader? {
 
 // Whether each prefix leaves a walk that's true of the values, and only the whole completes it.
 pub spec fn Encoded.is_stream_of(self, values: [Int]) -> Bool {
-  if values.size > 1 << 48 { return false }
+  if values.size > max_list_size { return false }
   head = @header() else return false
   start = AnyWalk.new(head, values.size)
   are_milestones(@milestones, start, @bytes)
@@ -128,9 +128,7 @@ spec fn decoder_for(bytes: [u8], max_values: Size) -> Decoder {
   fresh = Decoder.new(max_values)
   head = AnyHeader.parse(bytes) else return Decoder { ..fresh, first_refusal: :not_a_stream }
   value_count = head.value_count()
-
-  // No list holds over 2^48 items.
-  if value_count > min(max_values, 1 << 48) {
+  if value_count > min(max_values, max_list_size) {
     return Decoder { ..fresh, first_refusal: :too_many_values(value_count) }
   }
 
@@ -204,7 +202,7 @@ pub proof fn pieces_join(decoder: Decoder, first: [u8], second: [u8]) {
 
 // Whatever the bytes are, the header alone settles whether there are values, and how many.
 pub proof fn header_decides(bytes: [u8], max_values: Size) {
-  require bytes.size <= 1 << 48
+  require bytes.size <= max_list_size
 
   spec fresh = Decoder.new(max_values)
   spec decoder = fresh.after(bytes)

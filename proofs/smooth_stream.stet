@@ -26,7 +26,7 @@ proof fn walks_stay_shifted(
   require a.is_smooth_stream_of(values),
     b.is_smooth_stream_of(moved),
     is_shifted(moved, values, shift)
-  require values.size <= 1 << 48, smooth_header_size <= size <= a.bytes.size
+  require values.size <= max_list_size, smooth_header_size <= size <= a.bytes.size
 
   claim size <= b.bytes.size
     and a.smooth_walk_at(values.size, size) is some(of_a)
@@ -63,7 +63,7 @@ internal proof fn prefixes_are_shifted(
   require a.is_smooth_stream_of(values),
     b.is_smooth_stream_of(moved),
     is_shifted(moved, values, shift)
-  require values.size <= min(max_values, 1 << 48), smooth_header_size <= size <= a.bytes.size
+  require values.size <= min(max_values, max_list_size), smooth_header_size <= size <= a.bytes.size
 
   claim b.bytes.size == a.bytes.size
   claim size <= b.bytes.size
@@ -111,7 +111,7 @@ internal proof fn smooth_cut_has_few_bits(
   ignored: Digits,
   tolerance: u64,
 ) {
-  require encoded.is_smooth_stream_of(values), values.size <= 1 << 48
+  require encoded.is_smooth_stream_of(values), values.size <= max_list_size
   require every a in values {
     every b in values { a - b < 1 << digits }
   }
@@ -135,7 +135,7 @@ internal proof fn smooth_cut_has_few_bits(
 
 // allow(not-assumed): it's about arrays that code can hold, and no user can cite it.
 internal proof fn header_gives_range(encoded: Encoded, values: [Int], max_values: Size, size: Int) {
-  require encoded.is_smooth_stream_of(values), values.size <= min(max_values, 1 << 48)
+  require encoded.is_smooth_stream_of(values), values.size <= min(max_values, max_list_size)
   require smooth_header_size <= size <= encoded.bytes.size
 
   spec decoder = Decoder.new(max_values).after(encoded.bytes[..size])
@@ -185,7 +185,9 @@ internal proof fn few_changes_take_few_bits(
   digits: Digits,
   depth: Digits,
 ) {
-  require encoded.is_smooth_stream_of(values), values.size <= 1 << 48, values.size <= 1 << depth
+  require encoded.is_smooth_stream_of(values),
+    values.size <= max_list_size,
+    values.size <= 1 << depth
   require every a in values {
     every b in values { a - b < 1 << digits }
   }

@@ -205,7 +205,7 @@ pub proof fn new_walk_has_few_regions(
   digits: Digits,
   depth: Digits,
 ) {
-  require 0 < values.size <= 1 << 48,
+  require 0 < values.size <= max_list_size,
     values.size <= 1 << depth,
     range.high - range.low < 1 << digits
 
