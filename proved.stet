@@ -2,6 +2,9 @@
 // proved to return true for every input. This file has no "pub module" line, so the package's users
 // can't import it.
 //
+// The headings are those of "What's proved" in README.md. A claim is about both kinds of stream,
+// unless its name begins with one.
+//
 // allow(not-assumed): the lemmas here are about arrays that code can hold, and no user can cite one.
 
 must not panic
@@ -15,12 +18,8 @@ pub table Kind | header_size: Size {
   smooth       | 27
 }
 
-fn encode_as(kind: Kind, values: [Int]) -> Encoded {
-  match kind {
-    :plain => sharpen.encode(values)
-    :smooth => sharpen.encode_smooth(values)
-  }
-}
+// ## The four promises
+// That more bytes never widen an interval takes just one call, so it's a claim of Decoder.push.
 
 // Any prefix is accepted. If it has the header, each value is inside the interval that it's given.
 pub fn prefix_holds_every_value(kind: Kind, values: [Int], max_values: Size, size: Size) -> Bool {
@@ -35,32 +34,6 @@ pub fn prefix_holds_every_value(kind: Kind, values: [Int], max_values: Size, siz
   shown = decoder.estimates() else return size < kind.header_size
   shown.size == values.size
     and values.size.all_below(i => shown[i].low <= values[i] <= shown[i].high)
-}
-
-// An estimate is its interval's middle. Of two, it's the one nearer to zero, or in a plain stream
-// the lower one for the lowest Int once its sign has come.
-pub fn estimate_is_the_middle(
-  kind: Kind,
-  values: [Int],
-  max_values: Size,
-  size: Size,
-  index: Size,
-) -> Bool {
-  require values.size <= max_values, index < values.size
-  claim succeeds and result
-
-  encoded = encode_as(kind, values)
-  if not (kind.header_size <= size <= encoded.bytes.size) { return true }
-  proof sharpen.prefix_holds_values(encoded, values, max_values, size)
-  proof sharpen.prefix_gives_middles(encoded, values, max_values, size)
-  var decoder = Decoder.new(max_values)
-  decoder.push(encoded.bytes[..size])
-  shown = decoder.estimate_at(index) else return false
-  (below, above) = (i128(shown.value) - shown.low, i128(shown.high) - shown.value)
-  if below == above { return true }
-  is_plain_lowest = kind is :plain and values[index] == Int.min_value() and shown.high < 0
-  is_lower = i128(shown.low) + shown.high > 0 or is_plain_lowest
-  if is_lower { above == below + 1 } else { below == above + 1 }
 }
 
 pub fn complete_stream_restores_the_array(kind: Kind, values: [Int], max_values: Size) -> Bool {
@@ -118,6 +91,37 @@ pub fn cut_is_the_shortest(
   prove meets == decoder.meets(tolerance)
   meets == (size == cut)
 }
+
+// ## Estimates
+
+// An estimate is its interval's middle. Of two, it's the one nearer to zero, or in a plain stream
+// the lower one for the lowest Int once its sign has come.
+pub fn estimate_is_the_middle(
+  kind: Kind,
+  values: [Int],
+  max_values: Size,
+  size: Size,
+  index: Size,
+) -> Bool {
+  require values.size <= max_values, index < values.size
+  claim succeeds and result
+
+  encoded = encode_as(kind, values)
+  if not (kind.header_size <= size <= encoded.bytes.size) { return true }
+  proof sharpen.prefix_holds_values(encoded, values, max_values, size)
+  proof sharpen.prefix_gives_middles(encoded, values, max_values, size)
+  var decoder = Decoder.new(max_values)
+  decoder.push(encoded.bytes[..size])
+  shown = decoder.estimate_at(index) else return false
+  (below, above) = (i128(shown.value) - shown.low, i128(shown.high) - shown.value)
+  if below == above { return true }
+  is_plain_lowest = kind is :plain and values[index] == Int.min_value() and shown.high < 0
+  is_lower = i128(shown.low) + shown.high > 0 or is_plain_lowest
+  if is_lower { above == below + 1 } else { below == above + 1 }
+}
+
+// ## Packets
+// How many there are, and what they hold, are claims of Encoded.packets_for.
 
 // However much of the packets has come, it's accepted. If it has the header, each value is inside
 // the interval that it's given.
@@ -190,32 +194,13 @@ pub fn packets_restore_the_array(
   decoder.exact_values() is some(restored) and restored == values
 }
 
+// ## The size of a plain stream
+
 // Zeros are dismissed by the region, so a stream grows with the number of other values, and only
 // with the logarithm of the array's size, which is at most `depth`. No magnitude has over `digits`
-// binary digits.
-pub proof fn stream_is_short(values: [Int], digits: Digits, depth: Digits) {
-  require every value in values { -(1 << digits) < value < 1 << digits }
-  require values.size <= 1 << depth
-
-  // The search for each value that isn't zero leaves up to `depth` more regions.
-  spec nonzero = values.count(value => value != 0)
-  spec regions = min(values.size, 1 + nonzero * depth)
-
-  // A region takes a bit in each plane, and one to be split off. A sign takes one too.
-  spec bits = digits * regions + (regions - 1) + nonzero
-  claim if sharpen.encode(values) returns encoded {
-    encoded.bytes.size <= Kind.plain.header_size + bits.ceil_div(8)
-  }
-
-  if sharpen.encode(values) returns encoded {
-    // The whole stream is the cut for a tolerance of 0, which ignores no digits.
-    sharpen.plain_cut_has_few_answers(encoded, values, digits, depth, 0, 0)
-  }
-}
-
-// The rough version comes early. To be right to within all but the last `ignored` digits takes no
-// more than the limit above would allow if the values didn't have those digits.
-pub proof fn cut_is_early(
+// binary digits. And the rough version comes early: a cut whose tolerance ignores the last digits
+// takes no more than the limit would allow if the values didn't have them.
+pub proof fn plain_stream_is_short(
   values: [Int],
   digits: Digits,
   depth: Digits,
@@ -226,29 +211,42 @@ pub proof fn cut_is_early(
   require values.size <= 1 << depth
   require ignored <= digits, tolerance >= (1 << ignored) - 1
 
-  spec large = values.count(value => not (-(1 << ignored) < value < 1 << ignored))
-  spec regions = min(values.size, 1 + large * depth)
-  spec bits = (digits - ignored) * regions + (regions - 1) + large
   claim if sharpen.encode(values) returns encoded {
-    encoded.cut_for(tolerance) <= Kind.plain.header_size + bits.ceil_div(8)
+    encoded.bytes.size <= plain_size_limit(values, digits, depth, 0)
+      and encoded.cut_for(tolerance) <= plain_size_limit(values, digits, depth, ignored)
   }
 
   if sharpen.encode(values) returns encoded {
+    // The whole stream is the cut for a tolerance of 0, which ignores no digits.
+    sharpen.plain_cut_has_few_answers(encoded, values, digits, depth, 0, 0)
     sharpen.plain_cut_has_few_answers(encoded, values, digits, depth, ignored, tolerance)
   }
 }
 
-pub proof fn zeros_are_just_a_header(values: [Int]) {
+spec fn plain_size_limit(values: [Int], digits: Digits, depth: Digits, ignored: Digits) -> Int {
+  // Without the ignored digits, these values aren't zero. The search for each leaves up to `depth`
+  // more regions.
+  large = values.count(value => not (-(1 << ignored) < value < 1 << ignored))
+  regions = min(values.size, 1 + large * depth)
+
+  // A region takes a bit in each plane, and one to be split off. A sign takes one too.
+  bits = (digits - ignored) * regions + (regions - 1) + large
+  Kind.plain.header_size + bits.ceil_div(8)
+}
+
+pub proof fn plain_zeros_are_just_a_header(values: [Int]) {
   require every value in values { value == 0 }
 
   claim if sharpen.encode(values) returns encoded { encoded.bytes.size == Kind.plain.header_size }
 
-  stream_is_short(values, 0, 64)
+  plain_stream_is_short(values, 0, 64, 0, 0)
 }
+
+// ## Smooth streams
 
 // A smooth stream gives the array's range from its header on, and with just the header, that's
 // every value's interval.
-pub fn range_comes_first(values: [Int], max_values: Size, size: Size, index: Size) -> Bool {
+pub fn smooth_range_comes_first(values: [Int], max_values: Size, size: Size, index: Size) -> Bool {
   require values.size <= max_values
   claim succeeds and result
 
@@ -264,12 +262,61 @@ pub fn range_comes_first(values: [Int], max_values: Size, size: Size, index: Siz
   decoder.estimate_at(index) is some(shown) and shown.low == range.low and shown.high == range.high
 }
 
-pub proof fn equal_values_are_just_a_header(values: [Int]) {
+pub proof fn smooth_equal_values_are_just_a_header(values: [Int]) {
   require every value in values { value == values[0] }
 
   claim if sharpen.encode_smooth(values) returns encoded {
     encoded.bytes.size == Kind.smooth.header_size
   }
+}
+
+// Adding the same number to every value changes neither a smooth stream's length nor any cut.
+pub proof fn smooth_baseline_changes_no_cut(
+  values: [Int],
+  moved: [Int],
+  shift: Int,
+  tolerance: u64,
+) {
+  require moved.size == values.size, every i in 0..values.size { moved[i] == values[i] + shift }
+
+  claim if sharpen.encode_smooth(values) returns a and sharpen.encode_smooth(moved) returns b {
+    a.bytes.size == b.bytes.size and a.cut_for(tolerance) == b.cut_for(tolerance)
+  }
+
+  if sharpen.encode_smooth(values) returns a and sharpen.encode_smooth(moved) returns b {
+    spec shorter = min(a.cut_for(tolerance), b.cut_for(tolerance))
+    sharpen.cut_is_shortest(a, values, values.size, tolerance, shorter)
+    sharpen.cut_is_shortest(b, moved, values.size, tolerance, shorter)
+    sharpen.prefixes_are_shifted(a, b, values, moved, shift, values.size, shorter)
+  }
+}
+
+// And at every prefix that has the header, it moves each interval by just that number.
+pub fn smooth_baseline_moves_each_interval(
+  values: [Int],
+  moved: [Int],
+  shift: i128,
+  max_values: Size,
+  size: Size,
+  index: Size,
+) -> Bool {
+  require moved.size == values.size,
+    every i in 0..values.size { i128(moved[i]) - values[i] == shift }
+  require index < values.size <= max_values
+  claim succeeds and result
+
+  (a, b) = (sharpen.encode_smooth(values), sharpen.encode_smooth(moved))
+  if not (Kind.smooth.header_size <= size <= a.bytes.size) { return true }
+  proof sharpen.prefixes_are_shifted(a, b, values, moved, shift, max_values, size)
+  proof sharpen.prefix_holds_values(a, values, max_values, size)
+  proof sharpen.prefix_holds_values(b, moved, max_values, size)
+  if size > b.bytes.size { return false }
+  var of_a = Decoder.new(max_values), of_b = Decoder.new(max_values)
+  of_a.push(a.bytes[..size])
+  of_b.push(b.bytes[..size])
+  was = of_a.estimate_at(index) else return false
+  now = of_b.estimate_at(index) else return false
+  i128(now.low) - was.low == shift and i128(now.high) - was.high == shift
 }
 
 // However rough the values are, a smooth stream has at most two bits more for each than the
@@ -302,7 +349,7 @@ pub proof fn smooth_stream_is_short(
 
 // A stretch of equal values is cheap, whatever its value. A smooth stream grows with the number of
 // values that differ from the one before, and only with the logarithm of the array's size.
-pub proof fn stretches_are_cheap(values: [Int], digits: Digits, depth: Digits) {
+pub proof fn smooth_stretches_are_cheap(values: [Int], digits: Digits, depth: Digits) {
   require every a in values {
     every b in values { a - b < 1 << digits }
   }
@@ -322,48 +369,21 @@ pub proof fn stretches_are_cheap(values: [Int], digits: Digits, depth: Digits) {
   }
 }
 
-// Adding the same number to every value changes neither a smooth stream's length nor any cut.
-pub proof fn baseline_changes_no_cut(values: [Int], moved: [Int], shift: Int, tolerance: u64) {
-  require moved.size == values.size, every i in 0..values.size { moved[i] == values[i] + shift }
+// ## Any bytes at all
 
-  claim if sharpen.encode_smooth(values) returns a and sharpen.encode_smooth(moved) returns b {
-    a.bytes.size == b.bytes.size and a.cut_for(tolerance) == b.cut_for(tolerance)
-  }
+// Any bytes leave a decoder the same whether they come in two pieces or one, even if it refuses
+// them, and the first refusal is the same too. The decoder can be in any state, so this covers any
+// number of pieces.
+pub fn pieces_make_no_difference(decoder: Decoder, first: [u8], second: [u8]) -> Bool {
+  claim result
 
-  if sharpen.encode_smooth(values) returns a and sharpen.encode_smooth(moved) returns b {
-    spec shorter = min(a.cut_for(tolerance), b.cut_for(tolerance))
-    sharpen.cut_is_shortest(a, values, values.size, tolerance, shorter)
-    sharpen.cut_is_shortest(b, moved, values.size, tolerance, shorter)
-    sharpen.prefixes_are_shifted(a, b, values, moved, shift, values.size, shorter)
-  }
-}
-
-// And at every prefix that has the header, it moves each interval by just that number.
-pub fn baseline_moves_each_interval(
-  values: [Int],
-  moved: [Int],
-  shift: i128,
-  max_values: Size,
-  size: Size,
-  index: Size,
-) -> Bool {
-  require moved.size == values.size,
-    every i in 0..values.size { i128(moved[i]) - values[i] == shift }
-  require index < values.size <= max_values
-  claim succeeds and result
-
-  (a, b) = (sharpen.encode_smooth(values), sharpen.encode_smooth(moved))
-  if not (Kind.smooth.header_size <= size <= a.bytes.size) { return true }
-  proof sharpen.prefixes_are_shifted(a, b, values, moved, shift, max_values, size)
-  proof sharpen.prefix_holds_values(a, values, max_values, size)
-  proof sharpen.prefix_holds_values(b, moved, max_values, size)
-  if size > b.bytes.size { return false }
-  var of_a = Decoder.new(max_values), of_b = Decoder.new(max_values)
-  of_a.push(a.bytes[..size])
-  of_b.push(b.bytes[..size])
-  was = of_a.estimate_at(index) else return false
-  now = of_b.estimate_at(index) else return false
-  i128(now.low) - was.low == shift and i128(now.high) - was.high == shift
+  proof sharpen.pieces_join(decoder, first, second)
+  proof sharpen.stays_stopped(decoder.after(first), second)
+  var in_one = decoder, in_two = decoder
+  of_whole = refusal_of(edit in_one, first + second)
+  of_first = refusal_of(edit in_two, first)
+  of_second = refusal_of(edit in_two, second)
+  in_two == in_one and (of_first else of_second) == of_whole
 }
 
 // The header decides whether any bytes are taken for a stream, and if not, which refusal they get.
@@ -440,20 +460,7 @@ pub fn estimates_are_final_at_the_end(decoder: Decoder, later: [u8], index: Int)
   has_same_estimates(next, decoder, index)
 }
 
-// Any bytes leave a decoder the same whether they come in two pieces or one, even if it refuses
-// them, and the first refusal is the same too. The decoder can be in any state, so this covers any
-// number of pieces.
-pub fn pieces_make_no_difference(decoder: Decoder, first: [u8], second: [u8]) -> Bool {
-  claim result
-
-  proof sharpen.pieces_join(decoder, first, second)
-  proof sharpen.stays_stopped(decoder.after(first), second)
-  var in_one = decoder, in_two = decoder
-  of_whole = refusal_of(edit in_one, first + second)
-  of_first = refusal_of(edit in_two, first)
-  of_second = refusal_of(edit in_two, second)
-  in_two == in_one and (of_first else of_second) == of_whole
-}
+// ## After a refusal
 
 // A refused byte leaves a viewer's size, range, estimates and error bound alone. As pieces make no
 // difference, a push that fails partway therefore leaves those that the bytes before that one
@@ -488,6 +495,15 @@ pub fn refusal_leaves_no_exact_array(decoder: Decoder, first: [u8], later: [u8])
   if refusal_of(edit next, first) is none { return true }
   _ = refusal_of(edit next, later)
   not next.is_complete() and next.exact_values() is none
+}
+
+// ## Helpers
+
+fn encode_as(kind: Kind, values: [Int]) -> Encoded {
+  match kind {
+    :plain => sharpen.encode(values)
+    :smooth => sharpen.encode_smooth(values)
+  }
 }
 
 fn has_same_estimates(a: Decoder, b: Decoder, index: Int) -> Bool {
