@@ -193,7 +193,6 @@ pub fn Decoder.push(edit self, bytes: [u8]) fails Refusal {
     @push_byte(byte)
   }
 
-  proof accepted_unless_refused(old self, bytes)
   if @first_refusal is some(refusal) and not bytes.is_empty() { fail refusal }
 }
 

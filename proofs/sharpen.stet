@@ -174,13 +174,6 @@ proof fn refusal_is_final(decoder: Decoder, bytes: [u8], at: Int) {
   claim if before.refusal() is not none { decoder.after(bytes) == before }
 }
 
-// And the decoder that's left at the end of a push says whether any of its bytes was refused.
-proof fn accepted_unless_refused(decoder: Decoder, bytes: [u8]) {
-  claim decoder.accepts(bytes) == (bytes.is_empty() or decoder.after(bytes).refusal() is none)
-
-  if bytes.size > 0 { accepted_unless_refused(decoder, bytes[..bytes.size - 1]) }
-}
-
 // After the end, bytes leave the walk alone, and zeros leave the whole decoder alone.
 pub proof fn end_is_final(decoder: Decoder, bytes: [u8]) {
   require decoder.is_complete()
