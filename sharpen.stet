@@ -165,6 +165,13 @@ pub type Decoder {
   // looking for them in two stages would slow estimate_at.
   first_refusal: Refusal? = none,
 }
+  // A refusal comes either in the header or after the end.
+  claim if @first_refusal is some(refusal) {
+    match @stage {
+      :in_header(_) => refusal is not :bytes_after_end
+      :in_planes(received) => refusal is :bytes_after_end and received.is_complete()
+    }
+  }
   claim if @stage is :in_header(start) { start.size < header_size_of(start) }
   // It never holds more values than its user allowed.
   claim if @stage is :in_planes(received) { received.size() <= @max_values }
